@@ -1,0 +1,61 @@
+// A client asks for one thing at a time, and believes an answer once two replicas give it.
+import ./protocol { ReplicaId, Reply, Request }
+import ./tracker { Operation, Outcome }
+
+// A reply that a client has accepted, and the two replicas that it believed.
+pub type Answer {
+  pub readonly request: Request,
+  pub readonly outcome: Outcome,
+  pub readonly first: ReplicaId,
+  pub readonly second: ReplicaId,
+}
+  claim @first != @second
+
+pub type Client {
+  pub readonly name: Text,
+  pub readonly requests: List<Request>,  // All that it has asked for, oldest first.
+  pub readonly answered: Size,
+  pub readonly replies: List<Reply>,  // The replies to the request that it's waiting on.
+}
+
+pub fn Client.new(name: Str) -> Client {
+  claim result.replies.is_empty()
+
+  Client { name, requests: [], answered: 0, replies: [] }
+}
+
+// Queues a request behind those that aren't answered yet.
+pub fn Client.ask(edit self, take operation: Operation) {
+  @requests.push(Request { client: @name, number: @requests.size, operation })
+}
+
+pub fn Client.waiting_on(self) -> Request? { @requests.get(@answered) }
+
+pub fn Client.receive(edit self, reply: Reply) -> Answer? {
+  // It accepts a reply just when that's to its own request, and another replica has said the same.
+  claim (result is not none)
+    == ((old self).waiting_on() == reply.request
+      and any earlier in old @replies { seconds(reply, earlier) })
+  claim if result is some(answer) {
+    reply == Reply { sender: answer.second, request: answer.request, outcome: answer.outcome }
+      and (old @replies).has(Reply { ..reply, sender: answer.first })
+  }
+
+  claim every kept in @replies { kept == reply or (old @replies).has(kept) }
+
+  if @waiting_on() != reply.request { return none }
+  first = @replies.first_where(earlier => seconds(reply, earlier))?.sender else {
+    @replies.push_unique(reply)
+    return none
+  }
+
+  @answered += 1
+  @replies.clear()
+  Answer { request: reply.request, outcome: reply.outcome, first, second: reply.sender }
+}
+
+fn seconds(reply: Reply, earlier: Reply) -> Bool {
+  reply.sender != earlier.sender
+    and reply.request == earlier.request
+    and reply.outcome == earlier.outcome
+}
