@@ -1,0 +1,151 @@
+// The part of a replica that signs votes and view changes. It refuses to sign anything that the
+// protocol forbids, so safety doesn't depend on the timers and queues around it.
+import ./evidence { Certificate, Mandate, ViewChange }
+import ./protocol {
+  Ballot, Entry, Phase, Position, ReplicaId, View, Vote, backing, commitment, is_quorum, primary_of,
+}
+
+pub type Voter {
+  pub readonly id: ReplicaId,
+  pub readonly view: View,  // The view that it's in, or is waiting to enter.
+  pub readonly heard: Set<Vote>,
+  pub readonly mandates: Map<View, Mandate>,  // The views that it has entered, after the first.
+  // What it has signed: first-round votes, second-round votes and view changes.
+  pub readonly backed: Map<(View, Position), Entry>,
+  pub readonly committed: Set<Ballot>,
+  pub readonly view_changes: Map<View, ViewChange>,
+  prepared: Map<Position, Certificate>,
+}
+  // It backs a ballot only in a view that it has entered, and never against that view's plan.
+  claim every view, mandate in @mandates { mandate.view == view and view <= @view }
+  claim every slot, entry in @backed {
+    slot.0 == 0 or (@mandates.get(slot.0) is some(mandate) and allows(mandate.plan, slot.1, entry))
+  }
+  // It commits only to what a quorum has backed, and keeps a certificate that's at least as late.
+  claim every ballot in @committed { was_backed(@heard, ballot) }
+  claim every ballot in @committed {
+    @prepared.get(ballot.position) is some(certificate) and covers(certificate, ballot)
+  }
+  claim every _, certificate in @prepared { certificate.ballot.view <= @view }
+  // A view change accounts for every commitment in an earlier view, and none is made afterward.
+  claim every view, _ in @view_changes { view <= @view }
+  claim every view, change in @view_changes {
+    every ballot in @committed {
+      if ballot.view < view {
+        any certificate in change.prepared { covers(certificate, ballot) }
+      }
+    }
+  }
+  claim every method { grows(old self, self) }
+
+pub spec fn allows(plan: [Entry], position: Position, entry: Entry) -> Bool {
+  position >= plan.size or plan[position] == entry
+}
+
+pub spec fn covers(certificate: Certificate, ballot: Ballot) -> Bool {
+  certificate.ballot.position == ballot.position and certificate.ballot.view >= ballot.view
+}
+
+pub spec fn was_backed(heard: Set<Vote>, ballot: Ballot) -> Bool {
+  any absent: ReplicaId {
+    every id: ReplicaId { id == absent or heard.has(backing(id, ballot)) }
+  }
+}
+
+pub spec fn was_committed(heard: Set<Vote>, ballot: Ballot) -> Bool {
+  any absent: ReplicaId {
+    every id: ReplicaId { id == absent or heard.has(commitment(id, ballot)) }
+  }
+}
+
+// A voter never takes back what it has signed, or forgets what it has heard.
+pub spec fn grows(was: Voter, now: Voter) -> Bool {
+  now.id == was.id
+    and (every vote in was.heard { now.heard.has(vote) })
+    and (every slot, entry in was.backed { now.backed.get(slot) == entry })
+    and (every ballot in was.committed { now.committed.has(ballot) })
+    and every view, change in was.view_changes { now.view_changes.get(view) == change }
+}
+
+pub fn Voter.new(id: ReplicaId) -> Voter {
+  Voter {
+    id,
+    view: 0,
+    heard: Set(),
+    mandates: Map(),
+    backed: Map(),
+    committed: Set(),
+    view_changes: Map(),
+    prepared: Map(),
+  }
+}
+
+// This is false between leaving one view and entering the next.
+pub fn Voter.is_active(self) -> Bool { @view == 0 or @mandates.has(@view) }
+
+// The number of positions that the current view's plan fills.
+pub fn Voter.planned(self) -> Size { @mandates.get(@view)?.plan.size else 0 }
+
+// Returns false if it had heard this vote already.
+pub fn Voter.hear(edit self, vote: Vote) -> Bool { @heard.add(vote) }
+
+// The first round: backs at most one entry for each position of the current view.
+pub fn Voter.back(edit self, ballot: Ballot) -> Vote? {
+  slot = (ballot.view, ballot.position)
+  if ballot.view != @view or not @is_active() or @backed.has(slot) { return none }
+  if @mandates.get(@view) is some(mandate) and mandate.plan.get(ballot.position) is some(planned) {
+    if planned != ballot.entry { return none }
+  }
+
+  @backed[slot] = ballot.entry
+  backing(@id, ballot)
+}
+
+// The second round: commits once to a ballot that it and a quorum have backed in the current view.
+pub fn Voter.commit(edit self, ballot: Ballot) -> Vote? {
+  if ballot.view != @view or not @has_backed(ballot) or @committed.has(ballot) { return none }
+  voters = ReplicaId.all.filter(id => @heard.has(backing(id, ballot)))
+  if not is_quorum(voters) { return none }
+
+  @prepared[ballot.position] = Certificate { ballot, voters }
+  @committed.add(ballot)
+  commitment(@id, ballot)
+}
+
+// A ballot is decided once a quorum has committed to it, in whichever view that was.
+pub fn Voter.is_decided(self, ballot: Ballot) -> Bool {
+  claim result == was_committed(@heard, ballot)
+
+  is_quorum(ReplicaId.all.filter(id => @heard.has(commitment(id, ballot))))
+}
+
+// Stops voting in every view before this one.
+pub fn Voter.leave_for(edit self, view: View) -> ViewChange? {
+  if view <= @view { return none }
+
+  change = ViewChange { sender: @id, view, prepared: @prepared.values() }
+  @view = view
+  @view_changes[view] = change
+  change
+}
+
+pub fn Voter.may_enter(self, view: View) -> Bool {
+  view > @view or (view == @view and not @is_active())
+}
+
+pub fn Voter.enter(edit self, take mandate: Mandate) {
+  require @may_enter(mandate.view)
+
+  @view = mandate.view
+  @mandates[mandate.view] = mandate
+}
+
+pub fn Voter.has_backed(self, ballot: Ballot) -> Bool {
+  @backed.get((ballot.view, ballot.position)) == ballot.entry
+}
+
+// This stands in for checking a signature.
+pub fn Voter.has_signed(self, vote: Vote) -> Bool {
+  (vote == backing(@id, vote.ballot) and @has_backed(vote.ballot))
+    or (vote == commitment(@id, vote.ballot) and @committed.has(vote.ballot))
+}
