@@ -1,15 +1,35 @@
-// What travels between the nodes.
-import ./protocol { ReplicaId, Reply, Request, Vote }
+// What travels between the nodes, and what they tell whoever is watching.
+import ./evidence { Flaw, NewView, ViewChange }
+import ./protocol { Ballot, Entry, ReplicaId, Reply, Request, View, Vote }
 
-pub type Message = request(Request) | vote(Vote) | reply(Reply)
+pub type Message =
+  | request(Request)
+  | vote(Vote)
+  | view_change(ViewChange)
+  | new_view(NewView)
+  | reply(Reply)
 
 pub type Address = replica(ReplicaId) | client(Text)
 
 // The network fills in `from`. A signed message may be passed on, so its signer can be another.
 pub data Envelope { from: Address, to: Address, message: Message }
 
-// Collects what one node sends in one step.
-pub data Outbox { owner: Address, envelopes: List<Envelope> = [] }
+pub type Event =
+  | caught(first: Ballot, second: Entry)  // The primary proposed both for one position.
+  | left_for(View, Cause)
+  | announced(NewView)
+  | entered(View)
+  | rejected(View, Flaw)
+
+pub table Cause | reason: Str {
+  timeout       | "progress has stopped"
+  two_stories   | "the primary told two stories"
+  bad_new_view  | "the new primary can't be trusted"
+  others_left   | "two others have left"
+}
+
+// Collects what one node sends and reports in one step.
+pub data Outbox { owner: Address, envelopes: List<Envelope> = [], events: List<Event> = [] }
 
 pub fn Outbox.send(edit self, take to: Address, take message: Message) {
   @envelopes.push(Envelope { from: @owner, to, message })

@@ -1,6 +1,11 @@
 // One replica: it orders requests by three rounds of messages, and executes them in that order.
-import ./messages { Message, Outbox }
-import ./protocol { Ballot, Entry, Position, ReplicaId, Reply, Request, View, Vote, primary_of }
+part replica_views
+
+import ./evidence { NewView, ViewChange, plan_from }
+import ./messages { Address, Cause, Message, Outbox }
+import ./protocol {
+  Ballot, Entry, Position, ReplicaId, Reply, Request, View, Vote, backing, is_quorum, primary_of,
+}
 import ./service { Service }
 import ./voter { Voter, grows, was_committed }
 
@@ -13,8 +18,13 @@ pub type Replica {
   pub readonly service: Service,
   decided: Map<Position, Ballot> = Map(),  // These wait for the positions before them.
   seen: Set<Request> = Set(),
-  unproposed: Deque<Request> = Deque(),  // Only the primary has any.
+  waiting: Deque<Request> = Deque(),                // Oldest first. The first isn't executed yet.
+  proposals: Map<(View, Position), Entry> = Map(),  // The first that it heard for each position.
+  unproposed: Deque<Request> = Deque(),             // Only the primary has any.
   next_position: Position = 0,
+  departures: Map<ReplicaId, ViewChange> = Map(),  // The latest view change from each replica.
+  announced: View = 0,                             // The last view that it announced as primary.
+  ticks_waited: Size = 0,
 }
   // It executes at each position only what a quorum has committed to there.
   claim every position, ballot in @service.log {
@@ -37,10 +47,14 @@ pub spec fn keeps_its_word(was: Replica, now: Replica) -> Bool {
 pub fn Replica.new(id: ReplicaId) -> Replica { Replica { voter: Voter(id), service: Service() } }
 
 // The caller has checked the message's signatures.
-pub fn Replica.receive(edit self, message: Message, edit out: Outbox) {
+pub fn Replica.receive(edit self, from: Address, message: Message, edit out: Outbox) {
   match message {
     :request(request) => @on_request(request, edit out)
     :vote(vote) => if @voter.hear(vote) { @on_vote(vote, edit out) }
+    :view_change(change) => @on_view_change(change, edit out)
+    :new_view(new_view) => if from == :replica(primary_of(new_view.view)) {
+      @on_new_view(new_view, edit out)
+    }
     :reply(_) => {}
   }
 
@@ -49,7 +63,9 @@ pub fn Replica.receive(edit self, message: Message, edit out: Outbox) {
 
 fn Replica.on_request(edit self, request: Request, edit out: Outbox) {
   if @service.outcomes.has(request) { return @reply_to(request, edit out) }
-  if @seen.add(request) and @is_primary() { @unproposed.push_back(request) }
+  if not @seen.add(request) { return }
+  @waiting.push_back(request)
+  if @is_primary() { @unproposed.push_back(request) }
 }
 
 fn Replica.on_vote(edit self, vote: Vote, edit out: Outbox) {
@@ -58,7 +74,10 @@ fn Replica.on_vote(edit self, vote: Vote, edit out: Outbox) {
       @on_proposal(vote.ballot, edit out)
       @commit(vote.ballot, edit out)
     }
-    :prepare => @commit(vote.ballot, edit out)
+    :prepare => {
+      @compare_stories(vote, edit out)
+      @commit(vote.ballot, edit out)
+    }
     :commit => if vote.ballot.position >= @service.log.size and @voter.is_decided(vote.ballot) {
       @decided[vote.ballot.position] = vote.ballot
       @execute_decided(edit out)
@@ -77,7 +96,32 @@ fn Replica.propose(edit self, edit out: Outbox) {
 }
 
 fn Replica.on_proposal(edit self, ballot: Ballot, edit out: Outbox) {
-  if ballot.position < @window_start() + window { @back(ballot, edit out) }
+  first = Ballot {
+    ..ballot,
+    entry: @proposals.get_or_insert((ballot.view, ballot.position), ballot.entry),
+  }
+
+  if first == ballot {
+    if ballot.position < @window_start() + window { @back(ballot, edit out) }
+  } else if ballot.view == @voter.view {
+    // The primary signed both, so passing them on convinces everyone.
+    out.events.push(:caught(first, ballot.entry))
+    for story in [first, ballot] {
+      out.broadcast(:vote(backing(primary_of(ballot.view), story)))
+    }
+
+    @leave_for(ballot.view + 1, :two_stories, edit out)
+  }
+}
+
+// A prepare for another entry proves nothing, since its sender may be the liar. But if the sender
+// is honest, it can catch the primary once it's shown the proposal that this replica got.
+fn Replica.compare_stories(self, prepare: Vote, edit out: Outbox) {
+  ballot = prepare.ballot
+  if @proposals.get((ballot.view, ballot.position)) is some(entry) and entry != ballot.entry {
+    proposal = backing(primary_of(ballot.view), Ballot { ..ballot, entry })
+    out.send(:replica(prepare.sender), :vote(proposal))
+  }
 }
 
 fn Replica.back(edit self, ballot: Ballot, edit out: Outbox) {
@@ -92,6 +136,13 @@ fn Replica.execute_decided(edit self, edit out: Outbox) {
   while @decided.swap_remove(@service.log.size) is some(ballot) {
     @service.execute(ballot)
     if ballot.entry is :request(request) { @reply_to(request, edit out) }
+  }
+
+  // Only the oldest request restarts the timer, so a primary can't starve one client by serving
+  // others.
+  while @waiting.first() is some(oldest) and @service.outcomes.has(oldest) {
+    _ = @waiting.pop_front()
+    @ticks_waited = 0
   }
 }
 

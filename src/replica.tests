@@ -1,4 +1,5 @@
-import ./protocol { backing, commitment }
+import ./evidence { Certificate }
+import ./protocol { commitment }
 
 fn opening(number: Size) -> Request {
   Request { client: "ann", number, operation: :open("Slow search") }
@@ -9,11 +10,11 @@ fn ballot_for(number: Size, position: Position, view: View = 0) -> Ballot {
 }
 
 // Hands the replica these messages and its own broadcasts, and returns what r3 and the clients get.
-fn Replica.feed(edit self, messages: [Message]) -> List<Message> {
+fn Replica.feed(edit self, messages: [Message], from: ReplicaId = :r2) -> List<Message> {
   var inbox = messages.reversed(), sent = List<Message>()
   while inbox.pop() is some(message) {
     var out = Outbox { owner: :replica(@voter.id) }
-    @receive(message, edit out)
+    @receive(:replica(from), message, edit out)
     for envelope in out.envelopes {
       if envelope.to == out.owner { inbox.push(envelope.message) }
       if envelope.to is :replica(:r3) | :client(_) { sent.push(envelope.message) }
@@ -68,4 +69,86 @@ test "the primary holds requests back until there's room in its window" {
   expect primary.feed(List.filled_by(window, n => Message.request(opening(n)))).size == window / 2
   expect primary.feed(commitments(ballot_for(0, 0))).last()
     == :vote(backing(:r0, ballot_for(window / 2, window / 2)))
+}
+
+fn leaving(sender: ReplicaId, view: View, prepared: [Ballot] = []) -> ViewChange {
+  certificates = prepared.map(ballot => Certificate { ballot, voters: [:r0, :r2, :r3] })
+  ViewChange { sender, view, prepared: certificates }
+}
+
+fn Replica.view_after(edit self, ticks: Size) -> View {
+  var out = Outbox { owner: :replica(@voter.id) }
+  for _ in 0..ticks { @tick(edit out) }
+  _ = @feed(out.envelopes.map(envelope => envelope.message))
+  @voter.view
+}
+
+test "a replica leaves when a request waits too long, and goes no further until a quorum has left" {
+  var backup = Replica(:r2)
+  expect backup.view_after(1000) == 0
+  _ = backup.feed([:request(opening(0))])
+  expect backup.view_after(base_timeout - 1) == 0 and backup.view_after(1) == 1
+  expect backup.view_after(1000) == 1
+  _ = backup.feed([:view_change(leaving(:r0, 1)), :view_change(leaving(:r3, 5))])
+  expect backup.view_after(2 * base_timeout - 1) == 1 and backup.view_after(1) == 2
+}
+
+test "serving a later request doesn't restart the timer" {
+  var backup = Replica(:r2)
+  _ = backup.feed([:request(opening(0)), :request(opening(1))])
+  expect backup.view_after(base_timeout - 1) == 0
+  _ = backup.feed(commitments(ballot_for(1, 0)))
+  expect backup.service.log.size == 1 and backup.view_after(1) == 1
+}
+
+test "a replica follows two others, but not one, and not a malformed view change" {
+  var backup = Replica(:r1)
+  expect backup.feed([:view_change(leaving(:r0, 7)), :view_change(leaving(:r0, 8))]) == []
+  expect backup.feed([:view_change(leaving(:r2, 2, [ballot_for(0, 0, view: 2)]))]) == []
+  expect backup.feed([:view_change(leaving(:r2, 2))]) == [:view_change(leaving(:r1, 2))]
+}
+
+test "a backup shows its proposal to one that disagrees, and leaves on seeing two" {
+  (first, second) = (backing(:r0, ballot_for(0, 0)), backing(:r0, ballot_for(1, 0)))
+  var backup = Replica(:r1)
+  _ = backup.feed([:vote(first)])
+  expect backup.feed([:vote(backing(:r3, second.ballot))]) == [:vote(first)]
+  expect backup.feed([:vote(second)])
+    == [:vote(first), :vote(second), :view_change(leaving(:r1, 1))]
+}
+
+test "a new primary proposes the plan again, and then the requests that aren't in it" {
+  var primary = Replica(:r1)
+  _ = primary.feed([:request(opening(0)), :request(opening(1))])
+  evidence: List<ViewChange> = [
+    leaving(:r1, 1),
+    leaving(:r2, 1, [ballot_for(1, 1)]),
+    leaving(:r3, 1),
+  ]
+  expect primary.feed([:view_change(evidence[1]), :view_change(evidence[2])], from: :r1) == [
+    :view_change(evidence[0]),
+    :new_view(NewView { view: 1, evidence, plan: [:no_op, :request(opening(1))] }),
+    :vote(backing(:r1, Ballot { view: 1, position: 0, entry: :no_op })),
+    :vote(backing(:r1, ballot_for(1, 1, view: 1))),
+    :vote(backing(:r1, ballot_for(0, 2, view: 1))),
+  ]
+}
+
+fn second_view(plan: [Entry]) -> Message {
+  evidence = [ReplicaId.r0, :r2, :r3].map(id => leaving(id, 2))
+  :new_view(NewView { view: 2, evidence, plan })
+}
+
+test "a backup enters a new view from its primary alone, and backs a proposal that came early" {
+  early = ballot_for(0, 0, view: 2)
+  var backup = Replica(:r1)
+  expect backup.feed([:vote(backing(:r2, early)), second_view([])], from: :r3) == []
+  expect backup.feed([second_view([])]) == [:vote(backing(:r1, early))]
+}
+
+test "a bad plan unseats its own primary, and no other" {
+  var backup = Replica(:r1)
+  expect backup.feed([second_view([:no_op])]) == [] and backup.voter.view == 0
+  _ = backup.feed([:view_change(leaving(:r0, 2)), :view_change(leaving(:r3, 2))])
+  expect backup.feed([second_view([:no_op])]) == [:view_change(leaving(:r1, 3))]
 }

@@ -1,0 +1,97 @@
+// The view change: how a replica gives up on a primary, and takes on the next.
+part of replica
+
+const base_timeout = 40
+
+// Tells the replica that one tick has passed.
+pub fn Replica.tick(edit self, edit out: Outbox) {
+  // A replica that left alone mustn't time out again, or the others could never catch up with it.
+  is_owed_progress = if @voter.is_active() { not @waiting.is_empty() } else { @has_quorum_left() }
+  if not is_owed_progress { return }
+
+  // Each view gets longer than the last, so that one is long enough however slow the network is.
+  @ticks_waited += 1
+  if @ticks_waited >= base_timeout * (@voter.view + 1) {
+    @leave_for(@voter.view + 1, :timeout, edit out)
+  }
+}
+
+fn Replica.has_quorum_left(self) -> Bool {
+  is_quorum(@departures.filter_map((id, change) => if change.view >= @voter.view {
+    id
+  } else {
+    none
+  }))
+}
+
+fn Replica.leave_for(edit self, view: View, cause: Cause, edit out: Outbox) {
+  change = @voter.leave_for(view) else panic("a replica only leaves for a later view")
+  @ticks_waited = 0
+  @unproposed.clear()
+  out.events.push(:left_for(view, cause))
+  out.broadcast(:view_change(change))
+}
+
+fn Replica.on_view_change(edit self, change: ViewChange, edit out: Outbox) {
+  if change.view <= (@departures.get(change.sender)?.view else 0) { return }
+  if not change.is_well_formed() { return }
+  @departures[change.sender] = change
+
+  // Of any two replicas one is honest, so it follows two, but never one.
+  views = @departures.map((_, departure) => departure.view).sorted().reversed()
+  if views.get(1) is some(view) and view > @voter.view { @leave_for(view, :others_left, edit out) }
+
+  @announce_if_ready(edit out)
+}
+
+fn Replica.announce_if_ready(edit self, edit out: Outbox) {
+  view = @voter.view
+  if primary_of(view) != @voter.id or @announced == view { return }
+  senders = ReplicaId.all.filter(id => @departures.get(id)?.view == view)
+  if not is_quorum(senders) { return }
+
+  evidence = senders.filter_map(id => @departures.get(id))
+  new_view = NewView { view, plan: plan_from(evidence), evidence }
+  @announced = view
+  out.events.push(:announced(new_view))
+  out.broadcast(:new_view(new_view))
+}
+
+fn Replica.on_new_view(edit self, new_view: NewView, edit out: Outbox) {
+  view = new_view.view
+  if not @voter.may_enter(view) { return }
+  mandate = new_view.verify() catch flaw {
+    out.events.push(:rejected(view, flaw))
+
+    // A liar mustn't be able to unseat a working primary by announcing a bad view of its own.
+    if view == @voter.view { @leave_for(view + 1, :bad_new_view, edit out) }
+    return
+  }
+
+  @voter.enter(mandate)
+  out.events.push(:entered(view))
+  @start_view(new_view.plan, edit out)
+}
+
+fn Replica.start_view(edit self, plan: [Entry], edit out: Outbox) {
+  view = @voter.view
+  @ticks_waited = 0
+
+  // It votes again even on what it has executed, since the others may need that vote.
+  for position, entry in plan { @back(Ballot { view, position, entry }, edit out) }
+
+  // Proposals may have overtaken the new view on their way here.
+  for position in plan.size..plan.size + window {
+    if @proposals.get((view, position)) is some(entry) {
+      @back(Ballot { view, position, entry }, edit out)
+    }
+  }
+
+  @next_position = plan.size
+  @unproposed.clear()
+  if not @is_primary() { return }
+  planned = Set.of(plan)
+  for request in @waiting {
+    if not planned.has(:request(request)) { @unproposed.push_back(request) }
+  }
+}
