@@ -1,4 +1,5 @@
 // What travels between the nodes, and what they tell whoever is watching.
+import ./client { Answer }
 import ./evidence { Flaw, NewView, ViewChange }
 import ./protocol { Ballot, Entry, ReplicaId, Reply, Request, View, Vote }
 
@@ -20,6 +21,7 @@ pub type Event =
   | announced(NewView)
   | entered(View)
   | rejected(View, Flaw)
+  | accepted(Answer)
 
 pub table Cause | reason: Str {
   timeout       | "progress has stopped"

@@ -1,0 +1,102 @@
+// The four replicas and their clients. Anyone may deliver any message here, in any order and as
+// often as they like. The one thing that's refused is a forged signature.
+import ./client { Answer, Client }
+import ./evidence { Certificate, ViewChange }
+import ./messages { Envelope, Message, Outbox }
+import ./protocol { Entry, ReplicaId, Reply, Request, Vote, backing }
+import ./replica { Replica }
+import ./tracker { Operation }
+
+pub type Cluster {
+  pub readonly liars: List<ReplicaId>,  // Anything at all counts as signed by these.
+  pub readonly replicas: [Replica; 4],
+  pub readonly clients: Map<Text, Client>,
+  pub readonly answers: List<Answer>,
+}
+
+pub type Forgery {}
+
+pub fn Cluster.new(take liars: List<ReplicaId>) -> Cluster {
+  replicas = [Replica(:r0), Replica(:r1), Replica(:r2), Replica(:r3)]
+  Cluster { liars, replicas, clients: Map(), answers: [] }
+}
+
+// Has a client make a request. It goes out now, unless that client is waiting on an earlier one.
+pub fn Cluster.ask(edit self, name: Str, take operation: Operation) -> Outbox {
+  edit asker = @clients.get_or_insert(name, Client(name))
+  was_idle = asker.waiting_on() is none
+  asker.ask(operation)
+  if was_idle { sending(asker) } else { Outbox { owner: :client(name) } }
+}
+
+// Sends the request that a client is waiting on to every replica, since any may be the primary.
+pub fn sending(sender: Client) -> Outbox {
+  var out = Outbox { owner: :client(sender.name) }
+  if sender.waiting_on() is some(request) { out.broadcast(:request(request)) }
+  out
+}
+
+pub fn Cluster.tick(edit self, id: ReplicaId) -> Outbox {
+  var out = Outbox { owner: :replica(id) }
+  @replicas[Int(id)].tick(edit out)
+  out
+}
+
+pub fn Cluster.deliver(edit self, envelope: Envelope) -> Outbox {
+  if not @is_genuine(envelope.message) { fail Forgery {} }
+
+  var out = Outbox { owner: envelope.to }
+  match envelope.to {
+    :replica(id) => @replicas[Int(id)].receive(envelope.from, envelope.message, edit out)
+    :client(name) => if envelope.message is :reply(reply) {
+      edit receiver = @clients.get(name) else return out
+      answer = receiver.receive(reply) else return out
+      out = sending(receiver)
+      out.events.push(:accepted(answer))
+      @answers.push(answer)
+    }
+  }
+
+  out
+}
+
+// Checks every signature in a message, by asking the node that's named whether it signed that.
+fn Cluster.is_genuine(self, message: Message) -> Bool {
+  match message {
+    :request(request) => @is_signed_request(request)
+    :vote(vote) => @is_signed_vote(vote) and @is_signed_entry(vote.ballot.entry)
+    :view_change(change) => @is_signed_change(change)
+    :new_view(new_view) => new_view.evidence.all(change => @is_signed_change(change))
+    :reply(reply) => @is_signed_reply(reply)
+  }
+}
+
+fn Cluster.is_signed_request(self, request: Request) -> Bool {
+  @clients.get(request.client) is some(signer) and signer.requests.get(request.number) == request
+}
+
+fn Cluster.is_signed_entry(self, entry: Entry) -> Bool {
+  match entry {
+    :request(request) => @is_signed_request(request)
+    :no_op => true
+  }
+}
+
+fn Cluster.is_signed_vote(self, vote: Vote) -> Bool {
+  @liars.has(vote.sender) or @replicas[Int(vote.sender)].voter.has_signed(vote)
+}
+
+fn Cluster.is_signed_change(self, change: ViewChange) -> Bool {
+  (@liars.has(change.sender)
+      or @replicas[Int(change.sender)].voter.view_changes.get(change.view) == change)
+    and change.prepared.all(certificate => @is_signed_certificate(certificate))
+}
+
+fn Cluster.is_signed_certificate(self, certificate: Certificate) -> Bool {
+  certificate.voters.all(id => @is_signed_vote(backing(id, certificate.ballot)))
+}
+
+fn Cluster.is_signed_reply(self, reply: Reply) -> Bool {
+  @liars.has(reply.sender)
+    or @replicas[Int(reply.sender)].service.outcomes.get(reply.request) == reply.outcome
+}
