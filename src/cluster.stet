@@ -1,17 +1,38 @@
 // The four replicas and their clients. Anyone may deliver any message here, in any order and as
 // often as they like. The one thing that's refused is a forged signature.
+import ./agreement { Replicas, is_authentic, is_cast, is_sworn, logs_agree, step_stays_authentic }
 import ./client { Answer, Client }
 import ./evidence { Certificate, ViewChange }
 import ./messages { Envelope, Message, Outbox }
-import ./protocol { Entry, ReplicaId, Reply, Request, Vote, backing }
+import ./protocol { Entry, Position, ReplicaId, Reply, Request, Vote, backing }
 import ./replica { Replica }
 import ./tracker { Operation }
 
 pub type Cluster {
   pub readonly liars: List<ReplicaId>,  // Anything at all counts as signed by these.
-  pub readonly replicas: [Replica; 4],
+  pub readonly replicas: Replicas,
   pub readonly clients: Map<Text, Client>,
   pub readonly answers: List<Answer>,
+}
+  claim is_authentic(@liars, @replicas)
+
+// With at most one liar, honest replicas never execute different requests at the same position.
+pub proof fn replicas_agree(
+  cluster: Cluster,
+  suspect: ReplicaId,
+  a: ReplicaId,
+  b: ReplicaId,
+  position: Position,
+) {
+  spec first = cluster.replicas[Int(a)].service.log
+  spec second = cluster.replicas[Int(b)].service.log
+
+  require every liar in cluster.liars { liar == suspect }
+  require position < first.size, position < second.size
+
+  claim first[position].entry == second[position].entry
+
+  logs_agree(cluster.liars, cluster.replicas, suspect, a, b, position)
 }
 
 pub type Forgery {}
@@ -39,6 +60,7 @@ pub fn sending(sender: Client) -> Outbox {
 pub fn Cluster.tick(edit self, id: ReplicaId) -> Outbox {
   var out = Outbox { owner: :replica(id) }
   @replicas[Int(id)].tick(edit out)
+  proof step_stays_authentic(@liars, old @replicas, @replicas, id, none)
   out
 }
 
@@ -47,7 +69,10 @@ pub fn Cluster.deliver(edit self, envelope: Envelope) -> Outbox {
 
   var out = Outbox { owner: envelope.to }
   match envelope.to {
-    :replica(id) => @replicas[Int(id)].receive(envelope.from, envelope.message, edit out)
+    :replica(id) => {
+      @replicas[Int(id)].receive(envelope.from, envelope.message, edit out)
+      proof step_stays_authentic(@liars, old @replicas, @replicas, id, envelope.message)
+    }
     :client(name) => if envelope.message is :reply(reply) {
       edit receiver = @clients.get(name) else return out
       answer = receiver.receive(reply) else return out

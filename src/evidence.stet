@@ -1,5 +1,5 @@
 // What replicas carry into a new view, and the one plan that follows from it.
-import ./protocol { Ballot, Entry, Position, ReplicaId, View, is_quorum }
+import ./protocol { Ballot, Entry, Position, ReplicaId, View, holds_for_three, is_quorum }
 
 // Stands for the signed first-round votes of `voters` for one ballot.
 pub data Certificate { ballot: Ballot, voters: List<ReplicaId> }
@@ -28,11 +28,7 @@ pub table Flaw     | reason: Str {
 
 // Three replicas have left for this view, and all that they brought is well formed.
 pub spec fn is_enough(view: View, evidence: [ViewChange]) -> Bool {
-  (any absent: ReplicaId {
-    every id: ReplicaId {
-      id == absent or any change in evidence { change.sender == id }
-    }
-  })
+  holds_for_three(id => any change in evidence { change.sender == id })
     and every change in evidence {
       change.view == view and every certificate in change.prepared {
         certificate.ballot.view < view and is_quorum(certificate.voters)

@@ -36,11 +36,14 @@ pub fn commitment(sender: ReplicaId, ballot: Ballot) -> Vote {
   Vote { sender, phase: :commit, ballot }
 }
 
+pub spec fn holds_for_three(test: fn(ReplicaId) -> Bool) -> Bool {
+  (test(:r0) and test(:r1) and (test(:r2) or test(:r3)))
+    or (test(:r2) and test(:r3) and (test(:r0) or test(:r1)))
+}
+
 // Three of the four replicas make a quorum. Naming one twice doesn't help.
 pub fn is_quorum(members: [ReplicaId]) -> Bool {
-  claim result == any absent: ReplicaId {
-    every id: ReplicaId { id == absent or members.has(id) }
-  }
+  claim result == holds_for_three(id => members.has(id))
 
   ReplicaId.all.count(id => members.has(id)) >= 3
 }

@@ -34,6 +34,16 @@ pub type Replica {
     ballot.position == position and was_committed(@voter.heard, ballot)
   }
   claim every method { keeps_its_word(old self, self) }
+  claim every method except [receive, on_new_view] { learns_only(old @voter, @voter, none) }
+
+// Any vote or evidence that's new to the voter came in this message.
+pub spec fn learns_only(was: Voter, now: Voter, message: Message?) -> Bool {
+  (every vote in now.heard { was.heard.has(vote) or message == :vote(vote) })
+    and every view, mandate in now.mandates {
+      was.mandates.get(view) == mandate
+        or (message is some(:new_view(new_view)) and new_view.evidence == mandate.evidence)
+    }
+}
 
 // A replica never takes back a vote, an executed entry or a reply.
 pub spec fn keeps_its_word(was: Replica, now: Replica) -> Bool {
@@ -48,6 +58,8 @@ pub fn Replica.new(id: ReplicaId) -> Replica { Replica { voter: Voter(id), servi
 
 // The caller has checked the message's signatures.
 pub fn Replica.receive(edit self, from: Address, message: Message, edit out: Outbox) {
+  claim learns_only(old @voter, @voter, message)
+
   match message {
     :request(request) => @on_request(request, edit out)
     :vote(vote) => if @voter.hear(vote) { @on_vote(vote, edit out) }

@@ -58,6 +58,8 @@ fn Replica.announce_if_ready(edit self, edit out: Outbox) {
 }
 
 fn Replica.on_new_view(edit self, new_view: NewView, edit out: Outbox) {
+  claim learns_only(old @voter, @voter, :new_view(new_view))
+
   view = new_view.view
   if not @voter.may_enter(view) { return }
   mandate = new_view.verify() catch flaw {

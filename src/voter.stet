@@ -2,7 +2,7 @@
 // protocol forbids, so safety doesn't depend on the timers and queues around it.
 import ./evidence { Certificate, Mandate, ViewChange }
 import ./protocol {
-  Ballot, Entry, Phase, Position, ReplicaId, View, Vote, backing, commitment, is_quorum, primary_of,
+  Ballot, Entry, Position, ReplicaId, View, Vote, backing, commitment, holds_for_three, is_quorum,
 }
 
 pub type Voter {
@@ -47,15 +47,11 @@ pub spec fn covers(certificate: Certificate, ballot: Ballot) -> Bool {
 }
 
 pub spec fn was_backed(heard: Set<Vote>, ballot: Ballot) -> Bool {
-  any absent: ReplicaId {
-    every id: ReplicaId { id == absent or heard.has(backing(id, ballot)) }
-  }
+  holds_for_three(id => heard.has(backing(id, ballot)))
 }
 
 pub spec fn was_committed(heard: Set<Vote>, ballot: Ballot) -> Bool {
-  any absent: ReplicaId {
-    every id: ReplicaId { id == absent or heard.has(commitment(id, ballot)) }
-  }
+  holds_for_three(id => heard.has(commitment(id, ballot)))
 }
 
 // A voter never takes back what it has signed, or forgets what it has heard.
