@@ -1,8 +1,11 @@
 // Why four replicas agree, as long as no signature is forged. Nothing here is compiled.
 import ./evidence { Mandate, ViewChange, ballots_in }
 import ./messages { Message }
-import ./protocol { Ballot, Position, ReplicaId, Vote, backing, commitment, holds_for_three }
+import ./protocol {
+  Ballot, Position, ReplicaId, Reply, Request, Vote, backing, commitment, holds_for_three,
+}
 import ./replica { Replica, keeps_its_word, learns_only }
+import ./service { longer_log_keeps_outcomes }
 import ./voter { covers }
 
 pub type Replicas = [Replica; 4]
@@ -19,6 +22,12 @@ pub spec fn is_sworn(liars: [ReplicaId], replicas: Replicas, change: ViewChange)
     and every certificate in change.prepared {
       every id in certificate.voters { is_cast(liars, replicas, backing(id, certificate.ballot)) }
     }
+}
+
+// The same for a reply.
+pub spec fn is_given(liars: [ReplicaId], replicas: Replicas, reply: Reply) -> Bool {
+  liars.has(reply.sender)
+    or replicas[Int(reply.sender)].service.state.outcomes.get(reply.request) == reply.outcome
 }
 
 // No replica has taken in a forgery.
@@ -50,6 +59,9 @@ pub proof fn step_stays_authentic(
   }
 
   claim is_authentic(liars, now)
+  claim every reply: Reply {
+    if is_given(liars, was, reply) { is_given(liars, now, reply) }
+  }
 
   prove every vote: Vote {
     if is_cast(liars, was, vote) { is_cast(liars, now, vote) }
@@ -189,5 +201,39 @@ pub proof fn logs_agree(
     chosen_stays(liars, replicas, suspect, first, second)
   } else {
     chosen_stays(liars, replicas, suspect, second, first)
+  }
+}
+
+pub spec fn outcomes_match(a: Replica, b: Replica, request: Request) -> Bool {
+  if a.service.state.outcomes.get(request) is some(first)
+      and b.service.state.outcomes.get(request) is some(second) {
+    first == second
+  } else {
+    true
+  }
+}
+
+// One log is a prefix of the other, so the two trackers went through the same states.
+pub proof fn outcomes_agree(
+  liars: [ReplicaId],
+  replicas: Replicas,
+  suspect: ReplicaId,
+  a: ReplicaId,
+  b: ReplicaId,
+  request: Request,
+) {
+  require is_sound(liars, replicas, suspect)
+  claim outcomes_match(replicas[Int(a)], replicas[Int(b)], request)
+
+  first = replicas[Int(a)].service.log
+  second = replicas[Int(b)].service.log
+  prove every at in 0..min(first.size, second.size) { first[at].entry == second[at].entry } by {
+    logs_agree(liars, replicas, suspect, a, b, at)
+  }
+
+  if first.size <= second.size {
+    longer_log_keeps_outcomes(first, second)
+  } else {
+    longer_log_keeps_outcomes(second, first)
   }
 }

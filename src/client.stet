@@ -11,6 +11,10 @@ pub type Answer {
 }
   claim @first != @second
 
+pub spec fn Answer.reply_from(self, sender: ReplicaId) -> Reply {
+  Reply { sender, request: @request, outcome: @outcome }
+}
+
 pub type Client {
   pub readonly name: Text,
   pub readonly requests: List<Request>,  // All that it has asked for, oldest first.
@@ -37,8 +41,8 @@ pub fn Client.receive(edit self, reply: Reply) -> Answer? {
     == ((old self).waiting_on() == reply.request
       and any earlier in old @replies { seconds(reply, earlier) })
   claim if result is some(answer) {
-    reply == Reply { sender: answer.second, request: answer.request, outcome: answer.outcome }
-      and (old @replies).has(Reply { ..reply, sender: answer.first })
+    reply == answer.reply_from(answer.second)
+      and (old @replies).has(answer.reply_from(answer.first))
   }
 
   claim every kept in @replies { kept == reply or (old @replies).has(kept) }

@@ -1,6 +1,9 @@
 // The four replicas and their clients. Anyone may deliver any message here, in any order and as
 // often as they like. The one thing that's refused is a forged signature.
-import ./agreement { Replicas, is_authentic, is_cast, is_sworn, logs_agree, step_stays_authentic }
+import ./agreement {
+  Replicas, is_authentic, is_given, logs_agree, outcomes_agree, outcomes_match,
+  step_stays_authentic,
+}
 import ./client { Answer, Client }
 import ./evidence { Certificate, ViewChange }
 import ./messages { Envelope, Message, Outbox }
@@ -15,6 +18,13 @@ pub type Cluster {
   pub readonly answers: List<Answer>,
 }
   claim is_authentic(@liars, @replicas)
+  claim every _, client in @clients {
+    every reply in client.replies { is_given(@liars, @replicas, reply) }
+  }
+  claim every answer in @answers {
+    is_given(@liars, @replicas, answer.reply_from(answer.first))
+      and is_given(@liars, @replicas, answer.reply_from(answer.second))
+  }
 
 // With at most one liar, honest replicas never execute different requests at the same position.
 pub proof fn replicas_agree(
@@ -33,6 +43,30 @@ pub proof fn replicas_agree(
   claim first[position].entry == second[position].entry
 
   logs_agree(cluster.liars, cluster.replicas, suspect, a, b, position)
+}
+
+// With at most one liar, an accepted answer comes from an honest replica, and no honest replica has
+// another outcome for that request.
+pub proof fn answers_are_true(cluster: Cluster, suspect: ReplicaId, answer: Answer) {
+  require every liar in cluster.liars { liar == suspect }
+  require cluster.answers.has(answer)
+  claim any id: ReplicaId {
+    id != suspect
+      and cluster.replicas[Int(id)].service.state.outcomes.get(answer.request) == answer.outcome
+  }
+
+  claim every id: ReplicaId {
+    if cluster.replicas[Int(id)].service.state.outcomes.get(answer.request) is some(outcome) {
+      outcome == answer.outcome
+    }
+  }
+
+  witness = if answer.first == suspect { answer.second } else { answer.first }
+  prove every id: ReplicaId {
+    outcomes_match(cluster.replicas[Int(id)], cluster.replicas[Int(witness)], answer.request)
+  } by {
+    outcomes_agree(cluster.liars, cluster.replicas, suspect, id, witness, answer.request)
+  }
 }
 
 pub type Forgery {}
@@ -123,5 +157,5 @@ fn Cluster.is_signed_certificate(self, certificate: Certificate) -> Bool {
 
 fn Cluster.is_signed_reply(self, reply: Reply) -> Bool {
   @liars.has(reply.sender)
-    or @replicas[Int(reply.sender)].service.outcomes.get(reply.request) == reply.outcome
+    or @replicas[Int(reply.sender)].service.state.outcomes.get(reply.request) == reply.outcome
 }

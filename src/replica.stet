@@ -6,7 +6,7 @@ import ./messages { Address, Cause, Message, Outbox }
 import ./protocol {
   Ballot, Entry, Position, ReplicaId, Reply, Request, View, Vote, backing, is_quorum, primary_of,
 }
-import ./service { Service }
+import ./service { Service, keeps_outcomes }
 import ./voter { Voter, grows, was_committed }
 
 // A backup ignores proposals this far past its log, or a liar could use one distant position to
@@ -49,9 +49,7 @@ pub spec fn learns_only(was: Voter, now: Voter, message: Message?) -> Bool {
 pub spec fn keeps_its_word(was: Replica, now: Replica) -> Bool {
   grows(was.voter, now.voter)
     and was.service.log.is_prefix_of(now.service.log)
-    and every request, outcome in was.service.outcomes {
-      now.service.outcomes.get(request) == outcome
-    }
+    and keeps_outcomes(was.service.state, now.service.state)
 }
 
 pub fn Replica.new(id: ReplicaId) -> Replica { Replica { voter: Voter(id), service: Service() } }
@@ -74,7 +72,7 @@ pub fn Replica.receive(edit self, from: Address, message: Message, edit out: Out
 }
 
 fn Replica.on_request(edit self, request: Request, edit out: Outbox) {
-  if @service.outcomes.has(request) { return @reply_to(request, edit out) }
+  if @service.state.outcomes.has(request) { return @reply_to(request, edit out) }
   if not @seen.add(request) { return }
   @waiting.push_back(request)
   if @is_primary() { @unproposed.push_back(request) }
@@ -152,14 +150,14 @@ fn Replica.execute_decided(edit self, edit out: Outbox) {
 
   // Only the oldest request restarts the timer, so a primary can't starve one client by serving
   // others.
-  while @waiting.first() is some(oldest) and @service.outcomes.has(oldest) {
+  while @waiting.first() is some(oldest) and @service.state.outcomes.has(oldest) {
     _ = @waiting.pop_front()
     @ticks_waited = 0
   }
 }
 
 fn Replica.reply_to(self, request: Request, edit out: Outbox) {
-  outcome = @service.outcomes.get(request) else panic("only an executed request is answered")
+  outcome = @service.state.outcomes.get(request) else panic("only an executed request is answered")
   out.send(:client(request.client), :reply(Reply { sender: @voter.id, request, outcome }))
 }
 

@@ -5,27 +5,71 @@ import ./tracker { Outcome, Tracker }
 
 pub type Service {
   pub readonly log: List<Ballot>,  // What it has executed at each position.
-  pub readonly tracker: Tracker,
-  pub readonly outcomes: Map<Request, Outcome>,
+  pub readonly state: State,
 }
+  claim replay(@log) is some(replayed) and identical(replayed, @state)
 
-pub fn Service.new() -> Service { Service { log: [], tracker: Tracker(), outcomes: Map() } }
+pub data State { tracker: Tracker, outcomes: Map<Request, Outcome> }
+
+pub fn Service.new() -> Service { Service { log: [], state: State.new() } }
 
 pub fn Service.execute(edit self, take ballot: Ballot) {
   claim @log == old @log + [old ballot]
+  claim keeps_outcomes(old @state, @state)
 
+  @state.apply(ballot.entry)
+  @log.push(ballot)
+}
+
+fn State.new() -> State { State { tracker: Tracker(), outcomes: Map() } }
+
+fn State.apply(edit self, entry: Entry) {
   // A request takes effect once, and its outcome never changes.
-  claim if (old ballot).entry is :request(request) {
+  claim if entry is :request(request) {
     @outcomes.has(request) and (not (old @outcomes).has(request) or @tracker == old @tracker)
   }
 
-  claim every request, outcome in old @outcomes { @outcomes.get(request) == outcome }
+  claim keeps_outcomes(old self, self)
 
-  if ballot.entry is :request(request) and not @outcomes.has(request) {
+  if entry is :request(request) and not @outcomes.has(request) {
     @outcomes[request] = @tracker.apply(request.operation)
   }
+}
 
-  @log.push(ballot)
+pub spec fn keeps_outcomes(was: State, now: State) -> Bool {
+  every request, outcome in was.outcomes { now.outcomes.get(request) == outcome }
+}
+
+// The state that a log's entries lead to. To a proof, it's none if memory would run out first.
+pub spec fn replay(log: [Ballot]) -> State? {
+  last = log.last() else return State.new()
+  if replay(log[..log.size - 1]) is some(before) { applied(before, last.entry) } else { none }
+}
+
+fn applied(state: State, entry: Entry) -> State? {
+  var next = copy state
+  next.apply(entry)
+  next
+}
+
+// A log that starts with another's entries gives the same outcomes for those.
+pub proof fn longer_log_keeps_outcomes(short: [Ballot], long: [Ballot]) {
+  require short.size <= long.size, every at, ballot in short { long[at].entry == ballot.entry }
+  decreases long.size
+  claim if replay(short) is some(was) and replay(long) is some(now) { keeps_outcomes(was, now) }
+
+  if short.size == long.size {
+    same_entries_replay_alike(short, long)
+  } else {
+    longer_log_keeps_outcomes(short, long[..long.size - 1])
+  }
+}
+
+proof fn same_entries_replay_alike(a: [Ballot], b: [Ballot]) {
+  require a.size == b.size, every at, ballot in a { b[at].entry == ballot.entry }
+  claim identical(replay(a), replay(b))
+
+  if a.size > 0 { same_entries_replay_alike(a[..a.size - 1], b[..b.size - 1]) }
 }
 
 test "a request that's ordered twice takes effect once, and a no-op does nothing" {
@@ -34,6 +78,7 @@ test "a request that's ordered twice takes effect once, and a no-op does nothing
   entries: List<Entry> = [:request(first), :no_op, :request(first), :request(second)]
   var service = Service()
   for position, entry in entries { service.execute(Ballot { view: 0, position, entry }) }
-  expect service.log.size == 4 and service.tracker.tickets.size == 2
-  expect service.outcomes.get(first) == :opened(1) and service.outcomes.get(second) == :opened(2)
+  expect service.log.size == 4 and service.state.tracker.tickets.size == 2
+  expect service.state.outcomes.get(first) == :opened(1)
+    and service.state.outcomes.get(second) == :opened(2)
 }
