@@ -1,0 +1,33 @@
+import ./protocol { Ballot, ReplicaId, commitment }
+
+fn commit_from(from: ReplicaId, to: ReplicaId) -> Envelope {
+  vote = commitment(from, Ballot { view: 0, position: 0, entry: :no_op })
+  Envelope { from: :replica(from), to: :replica(to), message: :vote(vote) }
+}
+
+test "a message arrives once, within its delay" (seed: u64) {
+  var network = Network(seed)
+  network.delay = Delay { least: 2, most: 5 }
+  expect network.send(10, commit_from(:r0, :r1))
+  expect network.next_due(11) is none
+  expect network.next_due(15) == commit_from(:r0, :r1)
+  expect network.next_due(99) is none
+}
+
+test "a filter drops only what matches all its parts" {
+  var network = Network(1)
+  network.filters = [
+    Filter { kind: :commit, from: [:replica(:r0)], to: [:replica(:r1)] },
+    Filter { kind: :reply },
+  ]
+  expect not network.send(0, commit_from(:r0, :r1))
+  expect network.send(0, commit_from(:r0, :r2)) and network.send(0, commit_from(:r2, :r1))
+  expect network.sent == 3 and network.lost == 1
+}
+
+test "a node always hears itself" {
+  var network = Network(1)
+  network.loss = 100
+  expect not network.send(0, commit_from(:r0, :r1))
+  expect network.send(0, commit_from(:r0, :r0)) and network.next_due(0) is not none
+}

@@ -1,0 +1,116 @@
+// Plays a script on the cluster, over the simulated network, and keeps a timeline of what happened.
+import ./cluster { Cluster, sending }
+import ./messages { Address, Envelope, Event, Outbox }
+import ./network { Delay, Filter, Network, Percent, Tick }
+import ./protocol { ReplicaId }
+import ./replica { Replica }
+import ./tracker { Operation }
+
+// A client repeats its request this often.
+const retry_interval = 20
+
+// Only `wait` and `settle` let time pass.
+pub type Step =
+  | ask(client: Text, Operation)
+  | delay(Delay)
+  | loss(Percent)
+  | drop(Filter)
+  | heal  // Ends all loss and dropping.
+  | wait(ticks: u32)
+  | settle
+
+pub data Settings {
+  seed: u64 = 1,
+  patience: u32 = 10_000,  // Settling gives up after this many ticks without progress.
+}
+
+pub type Happening = event(by: Address, Event) | gave_up
+
+pub data Record { tick: Tick, happening: Happening }
+
+pub type Simulation {
+  pub readonly settings: Settings,
+  pub readonly cluster: Cluster,
+  pub readonly network: Network,
+  pub readonly now: Tick = 0,
+  pub readonly timeline: List<Record> = [],
+}
+
+// Takes each step, and then lets the cluster settle.
+pub fn play(steps: [Step], settings: Settings = Settings {}) -> Simulation {
+  var simulation = Simulation { settings, cluster: Cluster([]), network: Network(settings.seed) }
+  for step in steps { simulation.perform(step) }
+  if steps.last() != :settle { simulation.settle() }
+  simulation
+}
+
+pub fn Simulation.honest_ids(self) -> List<ReplicaId> {
+  ReplicaId.all.filter(id => not @cluster.liars.has(id))
+}
+
+pub fn Simulation.replica(self, id: ReplicaId) -> read Replica { @cluster.replicas[Int(id)] }
+
+fn Simulation.perform(edit self, step: Step) {
+  match step {
+    :ask(client, operation) => @dispatch(@cluster.ask(client, operation))
+    :delay(delay) => @network.delay = delay
+    :loss(percent) => @network.loss = percent
+    :drop(filter) => @network.filters.push(filter)
+    :heal => {
+      @network.loss = 0
+      @network.filters.clear()
+    }
+    :wait(ticks) => for _ in 0..ticks { @advance() }
+    :settle => @settle()
+  }
+}
+
+fn Simulation.settle(edit self) {
+  var idle_ticks = 0
+  while not @is_settled() {
+    if idle_ticks == @settings.patience { return @record(:gave_up) }
+    before = @progress()
+    @advance()
+    idle_ticks = if @progress() == before { idle_ticks + 1 } else { 0 }
+  }
+}
+
+// No-ops don't count, so this can't rise forever.
+fn Simulation.progress(self) -> Int {
+  @cluster.answers.size + @honest_ids().sum(id => @replica(id).service.state.outcomes.size)
+}
+
+// Every request is answered, the honest replicas are level, and no view change is under way. A
+// replica that has left alone may wait forever for the others, so that doesn't count as one.
+fn Simulation.is_settled(self) -> Bool {
+  honest = @honest_ids()
+  @cluster.clients.all((_, client) => client.waiting_on() is none)
+    and honest.all(id => @replica(id).service.log.size == @replica(honest[0]).service.log.size)
+    and honest.all(
+      id => @replica(id).voter.is_active()
+        or honest.count(other => @replica(other).voter.view >= @replica(id).voter.view) == 1
+    )
+}
+
+fn Simulation.advance(edit self) {
+  @now += 1
+  for id in ReplicaId.all { @dispatch(@cluster.tick(id)) }
+  if @now % retry_interval == 0 {
+    for out in take @cluster.clients.map((_, client) => sending(client)) { @dispatch(out) }
+  }
+
+  while @network.next_due(@now) is some(envelope) { @deliver(envelope) }
+}
+
+fn Simulation.deliver(edit self, envelope: Envelope) {
+  @dispatch(@cluster.deliver(envelope) catch _ { panic("an honest node never forges") })
+}
+
+fn Simulation.dispatch(edit self, take out: Outbox) {
+  for event in take out.events { @record(:event(out.owner, event)) }
+  for envelope in take out.envelopes { _ = @network.send(@now, envelope) }
+}
+
+fn Simulation.record(edit self, take happening: Happening) {
+  @timeline.push(Record { tick: @now, happening })
+}
