@@ -127,6 +127,7 @@ fn Cluster.is_genuine(self, message: Message) -> Bool {
     :view_change(change) => @is_signed_change(change)
     :new_view(new_view) => new_view.evidence.all(change => @is_signed_change(change))
     :reply(reply) => @is_signed_reply(reply)
+    :status(_) => true
   }
 }
 

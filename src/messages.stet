@@ -9,6 +9,14 @@ pub type Message =
   | view_change(ViewChange)
   | new_view(NewView)
   | reply(Reply)
+  | status(Status)
+
+// How far a replica has got, so that the one it tells can resend what it lacks.
+pub data Status {
+  executed: Size,
+  lowest_open_view: View,  // It can't enter any view before this.
+  your_departure: View,    // The view of the latest view change that it has from the other.
+}
 
 pub type Address = replica(ReplicaId) | client(Text)
 

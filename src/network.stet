@@ -16,6 +16,7 @@ pub table Kind | word: Str {
   view_change  | "view-change"
   new_view     | "new-view"
   reply        | "reply"
+  status       | "status"
 }
 
 // Picks out the messages to drop. A part that's left out matches everything.
@@ -77,5 +78,6 @@ pub fn kind_of(message: Message) -> Kind {
     :view_change(_) => :view_change
     :new_view(_) => :new_view
     :reply(_) => :reply
+    :status(_) => :status
   }
 }

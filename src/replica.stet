@@ -1,10 +1,11 @@
 // One replica: it orders requests by three rounds of messages, and executes them in that order.
-part replica_views
+part replica_views, replica_resending
 
 import ./evidence { NewView, ViewChange, plan_from }
-import ./messages { Address, Cause, Message, Outbox }
+import ./messages { Address, Cause, Message, Outbox, Status }
 import ./protocol {
-  Ballot, Entry, Position, ReplicaId, Reply, Request, View, Vote, backing, is_quorum, primary_of,
+  Ballot, Entry, Position, ReplicaId, Reply, Request, View, Vote, backing, commitment, is_quorum,
+  primary_of,
 }
 import ./service { Service, keeps_outcomes }
 import ./voter { Voter, grows, was_committed }
@@ -25,6 +26,7 @@ pub type Replica {
   departures: Map<ReplicaId, ViewChange> = Map(),  // The latest view change from each replica.
   announced: View = 0,                             // The last view that it announced as primary.
   ticks_waited: Size = 0,
+  age: Size = 0,  // In ticks.
 }
   // It executes at each position only what a quorum has committed to there.
   claim every position, ballot in @service.log {
@@ -60,15 +62,26 @@ pub fn Replica.receive(edit self, from: Address, message: Message, edit out: Out
 
   match message {
     :request(request) => @on_request(request, edit out)
-    :vote(vote) => if @voter.hear(vote) { @on_vote(vote, edit out) }
+    :vote(vote) => {
+      @voter.hear(vote)
+      @on_vote(vote, edit out)
+    }
     :view_change(change) => @on_view_change(change, edit out)
     :new_view(new_view) => if from == :replica(primary_of(new_view.view)) {
       @on_new_view(new_view, edit out)
     }
+    :status(status) => @resend(from, status, edit out)
     :reply(_) => {}
   }
 
   @propose(edit out)
+}
+
+// Tells the replica that one tick has passed.
+pub fn Replica.tick(edit self, edit out: Outbox) {
+  @age += 1
+  if @age % status_interval == 0 { @send_status(edit out) }
+  @watch_primary(edit out)
 }
 
 fn Replica.on_request(edit self, request: Request, edit out: Outbox) {
@@ -78,6 +91,8 @@ fn Replica.on_request(edit self, request: Request, edit out: Outbox) {
   if @is_primary() { @unproposed.push_back(request) }
 }
 
+// A repeated vote is handled again, since a proposal may have been outside the window the first
+// time.
 fn Replica.on_vote(edit self, vote: Vote, edit out: Outbox) {
   match vote.phase {
     :pre_prepare => if vote.sender == primary_of(vote.ballot.view) {

@@ -152,3 +152,24 @@ test "a bad plan unseats its own primary, and no other" {
   _ = backup.feed([:view_change(leaving(:r0, 2)), :view_change(leaving(:r3, 2))])
   expect backup.feed([second_view([:no_op])]) == [:view_change(leaving(:r1, 3))]
 }
+
+fn status_at(executed: Size) -> Message {
+  :status(Status { executed, lowest_open_view: 1, your_departure: 0 })
+}
+
+test "a peer that lags gets the commits that it lacks, and the votes on what's open" {
+  (done, open) = (ballot_for(0, 0), ballot_for(1, 1))
+  var backup = Replica(:r1)
+  _ = backup.feed(commitments(done) + [:vote(backing(:r0, open))])
+  open_votes: List<Message> = [:vote(backing(:r0, open)), :vote(backing(:r1, open))]
+  expect backup.feed([status_at(0)], from: :r3) == commitments(done) + open_votes
+  expect backup.feed([status_at(1)], from: :r3) == open_votes
+  expect backup.feed([status_at(each(2, 1 << 56))], from: :r3) == []
+}
+
+test "a proposal that was outside the window is backed when it's resent" {
+  proposal = Message.vote(backing(:r0, ballot_for(1, window)))
+  var backup = Replica(:r1)
+  _ = backup.feed([proposal] + commitments(ballot_for(0, 0)))
+  expect backup.feed([proposal]) == [:vote(backing(:r1, ballot_for(1, window)))]
+}

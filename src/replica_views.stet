@@ -3,8 +3,7 @@ part of replica
 
 const base_timeout = 40
 
-// Tells the replica that one tick has passed.
-pub fn Replica.tick(edit self, edit out: Outbox) {
+fn Replica.watch_primary(edit self, edit out: Outbox) {
   // A replica that left alone mustn't time out again, or the others could never catch up with it.
   is_owed_progress = if @voter.is_active() { not @waiting.is_empty() } else { @has_quorum_left() }
   if not is_owed_progress { return }

@@ -50,3 +50,28 @@ test "timeouts grow until they suit a slow network" {
   run = play([:delay(Delay { least: 30, most: 60 }), opens("ann"), opens("ann")])
   expect run.outcomes() == [:opened(1), :opened(2)]
 }
+
+test "every request is answered though a third of the messages are lost" (seed: u64) {
+  run = play([:loss(33), opens("ann"), opens("bo"), opens("ann"), opens("cy")], Settings { seed })
+  expect run.outcomes().size == 4 and not run.has_given_up()
+}
+
+test "a replica that was cut off catches up on more than a window, and joins the new view" {
+  steps = cut_off(:r0) + List.filled(150, opens("ann")) + [:wait(2000), :heal]
+  run = play(steps)
+  expect run.log_sizes() == [150, 150, 150, 150] and run.views() == [1, 1, 1, 1]
+  expect run.replica(:r0).voter.is_active()
+}
+
+test "a split down the middle stops the tracker only until it heals" (seed: u64) {
+  (left, right) = ([Address.replica(:r0), :replica(:r1)], [Address.replica(:r2), :replica(:r3)])
+  split: List<Step> = [
+    :drop(Filter { from: left, to: right }),
+    :drop(Filter { from: right, to: left }),
+  ]
+  run = play(split + [opens("ann"), :wait(200), :heal], Settings { seed })
+  expect run.outcomes() == [:opened(1)]
+  expect run.timeline.all(
+    record => record.tick > 200 or record.happening is not :event(_, :accepted(_))
+  )
+}

@@ -82,8 +82,7 @@ pub fn Voter.is_active(self) -> Bool { @view == 0 or @mandates.has(@view) }
 // The number of positions that the current view's plan fills.
 pub fn Voter.planned(self) -> Size { @mandates.get(@view)?.plan.size else 0 }
 
-// Returns false if it had heard this vote already.
-pub fn Voter.hear(edit self, vote: Vote) -> Bool { @heard.add(vote) }
+pub fn Voter.hear(edit self, vote: Vote) { @heard.add(vote) }
 
 // The first round: backs at most one entry for each position of the current view.
 pub fn Voter.back(edit self, ballot: Ballot) -> Vote? {
@@ -125,9 +124,11 @@ pub fn Voter.leave_for(edit self, view: View) -> ViewChange? {
   change
 }
 
-pub fn Voter.may_enter(self, view: View) -> Bool {
-  view > @view or (view == @view and not @is_active())
+pub fn Voter.lowest_open_view(self) -> View {
+  if @is_active() { @view + 1 } else { @view }
 }
+
+pub fn Voter.may_enter(self, view: View) -> Bool { view >= @lowest_open_view() }
 
 pub fn Voter.enter(edit self, take mandate: Mandate) {
   require @may_enter(mandate.view)

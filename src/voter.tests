@@ -10,7 +10,7 @@ fn closing(ticket: Int, view: View = 0, position: Position = 0) -> Ballot {
 fn backed_by(voters: [ReplicaId], ballot: Ballot) -> Voter {
   var voter = Voter(:r1)
   _ = voter.back(ballot)
-  for id in voters { _ = voter.hear(backing(id, ballot)) }
+  for id in voters { voter.hear(backing(id, ballot)) }
   voter
 }
 
@@ -26,19 +26,19 @@ test "it backs one entry at a position, and only in its own view" {
 
 test "it commits once three replicas back the same ballot" {
   var voter = backed_by([:r0, :r1], closing(1))
-  _ = voter.hear(backing(:r2, closing(2)))
+  voter.hear(backing(:r2, closing(2)))
   expect voter.commit(closing(1)) is none
-  _ = voter.hear(backing(:r3, closing(1)))
+  voter.hear(backing(:r3, closing(1)))
   expect voter.commit(closing(1)) == commitment(:r1, closing(1))
   expect voter.commit(closing(1)) is none
 }
 
 test "three commitments in one view decide a ballot" {
   var voter = Voter(:r1)
-  for id in [ReplicaId.r0, :r2] { _ = voter.hear(commitment(id, closing(1))) }
-  _ = voter.hear(commitment(:r3, closing(1, view: 1)))
+  for id in [ReplicaId.r0, :r2] { voter.hear(commitment(id, closing(1))) }
+  voter.hear(commitment(:r3, closing(1, view: 1)))
   expect not voter.is_decided(closing(1))
-  _ = voter.hear(commitment(:r3, closing(1)))
+  voter.hear(commitment(:r3, closing(1)))
   expect voter.is_decided(closing(1))
 }
 
