@@ -1,7 +1,8 @@
 // Plays a script on the cluster, over the simulated network, and keeps a timeline of what happened.
+import ./adversary { Adversary, Tactic }
 import ./cluster { Cluster, sending }
 import ./messages { Address, Envelope, Event, Outbox }
-import ./network { Delay, Filter, Network, Percent, Tick }
+import ./network { Delay, Filter, Kind, Network, Percent, Tick, kind_of }
 import ./protocol { ReplicaId }
 import ./replica { Replica }
 import ./tracker { Operation }
@@ -12,6 +13,8 @@ const retry_interval = 20
 // Only `wait` and `settle` let time pass.
 pub type Step =
   | ask(client: Text, Operation)
+  | lie(Tactic)
+  | behave(ReplicaId)  // Ends its lies. It still counts as a liar.
   | delay(Delay)
   | loss(Percent)
   | drop(Filter)
@@ -24,7 +27,10 @@ pub data Settings {
   patience: u32 = 10_000,  // Settling gives up after this many ticks without progress.
 }
 
-pub type Happening = event(by: Address, Event) | gave_up
+pub type Happening =
+  | event(by: Address, Event)
+  | forgery(by: ReplicaId, Kind)  // Only the first of each kind is recorded.
+  | gave_up
 
 pub data Record { tick: Tick, happening: Happening }
 
@@ -34,11 +40,14 @@ pub type Simulation {
   pub readonly network: Network,
   pub readonly now: Tick = 0,
   pub readonly timeline: List<Record> = [],
+  pub readonly forgeries: Map<(ReplicaId, Kind), Int> = Map(),
+  adversary: Adversary = Adversary(),
 }
 
 // Takes each step, and then lets the cluster settle.
 pub fn play(steps: [Step], settings: Settings = Settings {}) -> Simulation {
-  var simulation = Simulation { settings, cluster: Cluster([]), network: Network(settings.seed) }
+  liars = ReplicaId.all.filter(id => steps.any(step => step is :lie(tactic) and tactic.liar == id))
+  var simulation = Simulation { settings, cluster: Cluster(liars), network: Network(settings.seed) }
   for step in steps { simulation.perform(step) }
   if steps.last() != :settle { simulation.settle() }
   simulation
@@ -53,6 +62,8 @@ pub fn Simulation.replica(self, id: ReplicaId) -> read Replica { @cluster.replic
 fn Simulation.perform(edit self, step: Step) {
   match step {
     :ask(client, operation) => @dispatch(@cluster.ask(client, operation))
+    :lie(tactic) => @adversary.tactics.push_unique(tactic)
+    :behave(id) => @adversary.tactics.retain(tactic => tactic.liar != id)
     :delay(delay) => @network.delay = delay
     :loss(percent) => @network.loss = percent
     :drop(filter) => @network.filters.push(filter)
@@ -103,12 +114,31 @@ fn Simulation.advance(edit self) {
 }
 
 fn Simulation.deliver(edit self, envelope: Envelope) {
-  @dispatch(@cluster.deliver(envelope) catch _ { panic("an honest node never forges") })
+  if @adversary.is_ignoring(envelope) { return }
+  out = @cluster.deliver(envelope) catch _ { return @note_forgery(envelope) }
+  @dispatch(out)
 }
 
-fn Simulation.dispatch(edit self, take out: Outbox) {
-  for event in take out.events { @record(:event(out.owner, event)) }
+fn Simulation.note_forgery(edit self, envelope: Envelope) {
+  liar = @liar_at(envelope.from) else panic("an honest node never forges")
+  kind = kind_of(envelope.message)
+  if not @forgeries.has((liar, kind)) { @record(:forgery(liar, kind)) }
+  @forgeries.increment((liar, kind))
+}
+
+fn Simulation.dispatch(edit self, take intended: Outbox) {
+  out = @adversary.intercept(intended)
+
+  // What a liar thinks means nothing, so only its announcements are recorded.
+  for event in out.events {
+    if @liar_at(out.owner) is none or event is :announced(_) { @record(:event(out.owner, event)) }
+  }
+
   for envelope in take out.envelopes { _ = @network.send(@now, envelope) }
+}
+
+fn Simulation.liar_at(self, address: Address) -> ReplicaId? {
+  if address is :replica(id) and @cluster.liars.has(id) { id } else { none }
 }
 
 fn Simulation.record(edit self, take happening: Happening) {

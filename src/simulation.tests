@@ -1,3 +1,6 @@
+import ./adversary { Lie }
+import ./evidence { Flaw }
+import ./protocol { Entry }
 import ./tracker { Outcome }
 
 fn opens(client: Str) -> Step { :ask(client, :open("{client}'s ticket")) }
@@ -74,4 +77,67 @@ test "a split down the middle stops the tracker only until it heals" (seed: u64)
   expect run.timeline.all(
     record => record.tick > 200 or record.happening is not :event(_, :accepted(_))
   )
+}
+
+fn lies(liar: ReplicaId, lie: Lie, audience: [ReplicaId] = []) -> Step {
+  :lie(Tactic { liar, lie, audience: audience.map(id => Address.replica(id)) })
+}
+
+fn Simulation.events(self) -> List<Event> {
+  @timeline.filter_map(record => if record.happening is :event(_, event) { event } else { none })
+}
+
+fn Simulation.entries(self, id: ReplicaId) -> List<Entry> {
+  @replica(id).service.log.map(ballot => ballot.entry)
+}
+
+test "a primary that tells two stories is caught and replaced, with no timeout" (seed: u64) {
+  run = play([lies(:r0, :equivocate, [:r3]), opens("ann"), opens("bo")], Settings { seed })
+  expect run.events().any(event => event is :caught(_, _))
+  expect run.events().all(event => event is not :left_for(_, :timeout))
+  expect run.views() == [1, 1, 1] and run.outcomes().size == 2
+}
+
+test "a position that the primary skipped is filled with a no-op" (seed: u64) {
+  run = play([lies(:r0, :skip), opens("ann")], Settings { seed })
+  expect run.outcomes() == [:opened(1)] and run.entries(:r1) is [:no_op, :request(_)]
+}
+
+test "a primary that serves all but one client is replaced" {
+  deaf = Step.lie(Tactic { liar: :r0, lie: :deaf, audience: [:client("bo")] })
+  run = play([deaf, opens("bo")] + List.filled(30, opens("ann")))
+  expect run.views() == [1, 1, 1] and run.cluster.answers.last()?.request.client == "ann"
+  expect run.outcomes().size == 31
+}
+
+test "a lying backup can't fool a client or unseat the primary" (seed: u64, lie: Lie) {
+  run = play([lies(:r2, lie), opens("ann"), :wait(50), :ask("ann", :close(1))], Settings { seed })
+  expect run.outcomes() == [:opened(1), :closed(1)] and run.views() == [0, 0, 0]
+  expect run.forgeries.is_empty() == (lie != :forge)
+}
+
+// Leaves one request prepared but not committed, so that r1 has to carry it into view 1.
+fn handover_with(lie: Lie, seed: u64) -> Simulation {
+  steps: List<Step> = [
+    lies(:r1, lie),
+    :drop(Filter { kind: :commit }),
+    opens("ann"),
+    :wait(39),
+    :heal,
+  ]
+  play(steps, Settings { seed })
+}
+
+test "a new primary's false plan is rejected, and the next keeps the request" (seed: u64) {
+  (lie, flaw) = each((Lie.bad_plan, Flaw.wrong_plan), (Lie.thin_evidence, Flaw.too_few_replicas))
+  run = handover_with(lie, seed)
+  expect run.events().has(:rejected(1, flaw)) and not run.events().has(:entered(1))
+  expect run.views() == [2, 2, 2] and run.replica(:r2).voter.planned() == 1
+  expect run.outcomes() == [:opened(1)]
+}
+
+test "hiding or forging evidence doesn't erase what was prepared" (seed: u64) {
+  run = handover_with(each(Lie.hide_evidence, Lie.forge), seed)
+  expect run.views() == [1, 1, 1] and run.entries(:r2) is [:request(_)]
+  expect run.replica(:r2).voter.planned() == 1
 }

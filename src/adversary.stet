@@ -1,0 +1,164 @@
+// The scripted lies. A liar runs the honest code, and the adversary rewrites what that sends. The
+// proofs assume nothing about this module.
+import ./evidence { Certificate, NewView, ViewChange, plan_from }
+import ./messages { Address, Envelope, Event, Message, Outbox }
+import ./protocol { Ballot, Entry, ReplicaId, Reply, Request, Vote }
+import ./tracker { Outcome }
+
+pub table Lie   | word: Str {
+  silent        | "silent"
+  deaf          | "deaf"
+  equivocate    | "equivocate"
+  skip          | "skip"
+  false_reply   | "false-reply"
+  false_alarm   | "false-alarm"
+  hide_evidence | "hide-evidence"
+  thin_evidence | "thin-evidence"
+  bad_plan      | "bad-plan"
+  forge         | "forge"
+}
+
+// An empty audience is everyone.
+pub data Tactic { liar: ReplicaId, lie: Lie, audience: List<Address> = [] }
+
+pub type Adversary {
+  pub tactics: List<Tactic> = [],
+  overheard: List<Request> = [],  // The last two that clients sent.
+}
+
+pub fn Adversary.new() -> Adversary { Adversary {} }
+
+// A liar also ignores its own votes when others pass them back, or it would believe its own lies.
+pub fn Adversary.is_ignoring(self, envelope: Envelope) -> Bool {
+  @tactics.any(tactic => {
+    is_echo = envelope.message is :vote(vote) and vote.sender == tactic.liar
+    (tactic.lie == :deaf or is_echo) and tactic.covers(envelope.to, envelope.from)
+  })
+}
+
+// Sees all that any node sends, and returns what goes out in its place.
+pub fn Adversary.intercept(edit self, take out: Outbox) -> Outbox {
+  if out.envelopes.first()?.message is some(:request(request)) and not @overheard.has(request) {
+    @overheard = copy @overheard.last_items(1) + [request]
+  }
+
+  for tactic in @tactics {
+    if out.owner != :replica(tactic.liar) { continue }
+    out.envelopes = out.envelopes.flat_map(envelope => @distort(tactic, envelope))
+  }
+
+  // The timeline shows the new views that were really sent.
+  if out.events.any(event => event is :announced(_)) {
+    out.events.retain(event => event is not :announced(_))
+    for envelope in out.envelopes {
+      if envelope.to != out.owner and envelope.message is :new_view(new_view) {
+        out.events.push_unique(:announced(new_view))
+      }
+    }
+  }
+
+  out
+}
+
+// A liar never lies to itself, so it keeps its place in the protocol.
+fn Tactic.covers(self, liar: Address, other: Address) -> Bool {
+  liar == :replica(@liar) and other != liar and (@audience.is_empty() or @audience.has(other))
+}
+
+fn Adversary.distort(self, tactic: Tactic, envelope: Envelope) -> List<Envelope> {
+  if not tactic.covers(envelope.from, envelope.to) { return [envelope] }
+  @lies_for(tactic.liar, tactic.lie, envelope.message)
+    .map(message => Envelope { ..envelope, message })
+}
+
+fn Adversary.lies_for(self, liar: ReplicaId, lie: Lie, truth: Message) -> List<Message> {
+  match (lie, truth) {
+    (:silent, _) => []
+    (:equivocate, :vote(vote)) if vote.sender == liar => {
+      [:vote(Vote { ..vote, ballot: @other_story(vote.ballot) })]
+    }
+    (:skip, :vote(vote)) if vote.sender == liar and vote.phase == :pre_prepare => {
+      [:vote(Vote { ..vote, ballot: Ballot { ..vote.ballot, position: vote.ballot.position + 1 } })]
+    }
+    (:false_reply, :reply(reply)) => {
+      List.filled(2, Message.reply(Reply { ..reply, outcome: falsified(reply.outcome) }))
+    }
+    (:false_alarm, :status(status)) => {
+      [
+        truth,
+        :view_change(ViewChange { sender: liar, view: status.lowest_open_view, prepared: [] }),
+      ]
+    }
+    (:hide_evidence, :view_change(change)) => [:view_change(hidden(liar, change))]
+    (:hide_evidence, :new_view(new_view)) => {
+      [rebuilt(new_view, new_view.evidence.map(change => hidden(liar, change)))]
+    }
+    (:thin_evidence, :new_view(new_view)) => [
+      rebuilt(new_view, List.filled(3, new_view.evidence[0])),
+    ]
+    (:bad_plan, :new_view(new_view)) => [
+      :new_view(NewView { ..new_view, plan: spoiled(new_view.plan) }),
+    ]
+    (:forge, _) => @forgeries(liar, truth) + [truth]
+    else => [truth]
+  }
+}
+
+// The same position with another real request, or with a no-op if it knows of no other.
+fn Adversary.other_story(self, ballot: Ballot) -> Ballot {
+  other = @overheard.last_where(request => ballot.entry != :request(request))
+  Ballot { ..ballot, entry: if other is some(request) { :request(request) } else { :no_op } }
+}
+
+// Votes and replies in the others' names, and a certificate that nobody voted for.
+fn Adversary.forgeries(self, liar: ReplicaId, truth: Message) -> List<Message> {
+  others = ReplicaId.all.filter(id => id != liar)
+  match truth {
+    :vote(vote) => {
+      others.map(sender => Message.vote(Vote { ..vote, sender, ballot: @other_story(vote.ballot) }))
+    }
+    :reply(reply) => {
+      others.map(sender => Message.reply(Reply {
+        ..reply,
+        sender,
+        outcome: falsified(reply.outcome),
+      }))
+    }
+    :view_change(change) => {
+      ballot = Ballot { view: change.view - 1, position: 0, entry: :no_op }
+      [:view_change(ViewChange { ..change, prepared: [Certificate { ballot, voters: others }] })]
+    }
+    else => []
+  }
+}
+
+fn falsified(outcome: Outcome) -> Outcome {
+  match outcome {
+    :opened(ticket) => :opened(ticket + 100)
+    :assigned(ticket, _) | :closed(ticket) => :no_such_ticket(ticket)
+    :no_such_ticket(ticket) | :already_closed(ticket) => :closed(ticket)
+  }
+}
+
+fn hidden(liar: ReplicaId, change: ViewChange) -> ViewChange {
+  if change.sender == liar {
+    ViewChange { sender: liar, view: change.view, prepared: [] }
+  } else {
+    change
+  }
+}
+
+fn rebuilt(new_view: NewView, take evidence: List<ViewChange>) -> Message {
+  :new_view(NewView { view: new_view.view, plan: plan_from(evidence), evidence })
+}
+
+// Blanks the plan's last request, or pads a plan that has none.
+fn spoiled(take plan: List<Entry>) -> List<Entry> {
+  if plan.find_last_where(entry => entry != :no_op) is some(at) {
+    plan[at] = :no_op
+  } else {
+    plan.push(:no_op)
+  }
+
+  plan
+}
