@@ -38,7 +38,7 @@ test "a primary that can't be heard is replaced" (seed: u64) {
 }
 
 test "what was prepared but not committed is carried into the next view" (seed: u64) {
-  steps: List<Step> = [:drop(Filter { kind: :commit }), opens("ann"), :wait(39), :heal]
+  steps: List<Step> = [:drop(Filter { kind: :commit }), opens("ann"), :wait(45), :heal]
   run = play(steps, Settings { seed })
   expect run.outcomes() == [:opened(1)]
   expect run.replica(:r2).voter.planned() == 1
@@ -122,7 +122,7 @@ fn handover_with(lie: Lie, seed: u64) -> Simulation {
     lies(:r1, lie),
     :drop(Filter { kind: :commit }),
     opens("ann"),
-    :wait(39),
+    :wait(45),
     :heal,
   ]
   play(steps, Settings { seed })
