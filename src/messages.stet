@@ -35,7 +35,7 @@ pub table Cause | reason: Str {
   timeout       | "progress has stopped"
   two_stories   | "the primary told two stories"
   bad_new_view  | "the new primary can't be trusted"
-  others_left   | "two others have left"
+  others_left   | "others have left"
 }
 
 // Collects what one node sends and reports in one step.

@@ -143,7 +143,8 @@ test "a backup enters a new view from its primary alone, and backs a proposal th
   early = ballot_for(0, 0, view: 2)
   var backup = Replica(:r1)
   expect backup.feed([:vote(backing(:r2, early)), second_view([])], from: :r3) == []
-  expect backup.feed([second_view([])]) == [:vote(backing(:r1, early))]
+  expect backup.feed([second_view([])])
+    == [:view_change(leaving(:r1, 2)), :vote(backing(:r1, early))]
 }
 
 test "a bad plan unseats its own primary, and no other" {

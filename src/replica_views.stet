@@ -69,6 +69,9 @@ fn Replica.on_new_view(edit self, new_view: NewView, edit out: Outbox) {
     return
   }
 
+  // Those that a lying primary left out need to hear this, or their timers would never start.
+  if view > @voter.view { @leave_for(view, :others_left, edit out) }
+
   @voter.enter(mandate)
   out.events.push(:entered(view))
   @start_view(new_view.plan, edit out)

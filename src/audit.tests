@@ -1,0 +1,116 @@
+import random
+import ./adversary { Lie, Tactic }
+import ./messages { Address }
+import ./network { Delay, Filter, Kind }
+import ./simulation { Settings, Step, play }
+import ./tracker { Operation, Outcome }
+
+const names: List<Text> = ["ann", "bo", "cy"]
+
+fn some_nodes(edit rng: random.Rng) -> List<Address> {
+  if rng.chance(0.3) { return [] }
+  nodes = ReplicaId.all.map(id => Address.replica(id)) + [Address.client("ann")]
+  rng.sample(nodes, rng.between(1, 3))
+}
+
+// Few tickets and clients, so that requests often collide.
+fn random_step(edit rng: random.Rng, liar: ReplicaId) -> Step {
+  name = names[rng.below(names.size)]
+  match rng.below(16) {
+    0 | 1 => :ask(name, :open("trouble"))
+    2 | 3 => :ask(name, :assign(rng.below(4), name))
+    4 => :ask(name, :close(rng.below(4)))
+    5 | 6 =>
+      :lie(Tactic { liar, lie: Lie.all[rng.below(Lie.all.size)], audience: some_nodes(edit rng) })
+    7 => :behave(liar)
+    8 | 9 => {
+      kind = Kind.all.get(rng.below(Kind.all.size + 2))
+      :drop(Filter { kind, from: some_nodes(edit rng), to: some_nodes(edit rng) })
+    }
+    10 => :loss(rng.below(60))
+    11 => :delay(Delay { least: 1, most: u32(rng.between(1, 25)) })
+    12 => :heal
+    else => :wait(u32(rng.below(if rng.chance(0.5) { 8 } else { 120 })))
+  }
+}
+
+// What a single tracker would answer, if it took these requests in turn and skipped repeats.
+fn model_outcomes(requests: [Request]) -> Map<Request, Outcome> {
+  var outcomes = Map<Request, Outcome>(), opened = 0, closed = Set<Int>()
+  for request in requests {
+    if outcomes.has(request) { continue }
+    if request.operation is :open(_) { opened += 1 }
+    outcomes[request] = match request.operation {
+      :open(_) => :opened(opened)
+      :assign(ticket, _) | :close(ticket) if ticket < 1 or ticket > opened =>
+        :no_such_ticket(ticket)
+      :assign(ticket, _) | :close(ticket) if closed.has(ticket) => :already_closed(ticket)
+      :assign(ticket, person) => :assigned(ticket, person)
+      :close(ticket) => {
+        closed.add(ticket)
+        :closed(ticket)
+      }
+    }
+  }
+
+  outcomes
+}
+
+fn check_random_script(seed: u64, liar: ReplicaId) {
+  var rng = random.new(seed)
+  steps = List.filled_by(40, _ => random_step(edit rng, liar))
+  run = play(steps + [:heal], Settings { seed })
+  expect Audit.of(run) == Audit { divergence: none, false_answers: [], unanswered: [] }
+  expect run.timeline.all(record => record.happening is not :gave_up)
+
+  asked = steps.count(step => step is :ask(_, _))
+  expect run.cluster.answers.size == asked
+  for id in run.honest_ids() {
+    model = model_outcomes(run.replica(id).service.log.filter_map(ballot => {
+      if ballot.entry is :request(request) { request } else { none }
+    }))
+
+    expect model.size == asked
+    expect run.cluster.answers.all(answer => model.get(answer.request) == answer.outcome)
+  }
+}
+
+test "under any one liar, clients get a single tracker's answers once the network heals" (
+  seed: u64,
+  liar: ReplicaId,
+) {
+  set_time_limit(120s)
+  check_random_script(seed, liar)
+}
+
+test "a liar that shows its new view to one replica doesn't strand the other two" {
+  check_random_script(327705, :r1)
+}
+
+fn both_lie(lie: Lie, audience: [Address]) -> List<Step> {
+  [ReplicaId.r0, :r1].map(liar => Step.lie(Tactic { liar, lie, audience }))
+}
+
+test "two liars can split the honest replicas, and the audit sees it" {
+  honest: List<Address> = [:replica(:r2), :replica(:r3)]
+  rest: List<Step> = [:drop(Filter { from: honest, to: honest }), :ask("ann", :open("trouble"))]
+  audit = Audit.of(play(both_lie(:equivocate, [:replica(:r3)]) + rest, Settings { patience: 100 }))
+  expect audit.divergence == Divergence { position: 0, first: :r2, second: :r3 }
+  expect not audit.is_safe()
+}
+
+test "two liars can fool a client, and the audit sees it" {
+  rest: List<Step> = [
+    :drop(Filter { kind: :reply, from: [:replica(:r2), :replica(:r3)] }),
+    :ask("ann", :open("trouble")),
+  ]
+  audit = Audit.of(play(both_lie(:false_reply, []) + rest))
+  expect audit.false_answers.map(answer => answer.outcome) == [:opened(101)]
+  expect not audit.is_safe()
+}
+
+test "requests that were never answered are listed" {
+  steps: List<Step> = [:loss(100), :ask("ann", :close(1)), :ask("ann", :close(2))]
+  audit = Audit.of(play(steps, Settings { patience: 100 }))
+  expect audit.is_safe() and audit.unanswered.map(request => request.number) == [0, 1]
+}
