@@ -1,0 +1,152 @@
+// Reads a script, which has one step on each line.
+import ./adversary { Lie, Tactic }
+import ./messages { Address }
+import ./network { Delay, Filter, Kind, Percent }
+import ./protocol { ReplicaId }
+import ./simulation { Step }
+import ./tracker { Operation }
+
+pub data Error { line_number: Int, message: Text }
+
+type Mistake { message: Text }
+
+pub fn parse(script: Str) -> List<Step> {
+  lines = script.trim_prefix("\u{feff}").lines().map(line => line.trim())
+
+  // A fault may name a client before its first request.
+  clients = Set.of(lines.filter_map(line => as_request(line).map(((name, _)) => Text(name))))
+  var steps = List<Step>()
+  for index, line in lines {
+    if line.is_empty() or line.starts_with("#") { continue }
+    steps.append(parse_line(line, clients) catch mistake {
+      fail Error { line_number: index + 1, message: mistake.message }
+    })
+  }
+
+  steps
+}
+
+// Splits a line such as "ann: close 1" at its colon.
+fn as_request(line: Str) -> (Str, Str)? {
+  (name, rest) = line.cut(':')
+  if name.starts_with("#") { none } else { (name.trim(), (try rest).trim()) }
+}
+
+fn parse_line(line: Str, clients: Set<Text>) -> List<Step> {
+  if line.char_list().any(char => char != '\t' and char.is_unsafe_to_print()) {
+    fail Mistake { message: "a line can't hold control characters" }
+  }
+
+  if as_request(line) is some((name, rest)) { return [:ask(client_name(name), operation(rest))] }
+  words = line.words().list()
+  match words {
+    ["lie", liar, lie, ..] => [:lie(tactic(replica(liar), lie, words[3..], clients))]
+    ["behave", liar] => [:behave(replica(liar))]
+    ["drop", kind, ..] => [:drop(filter(kind, words[2..], clients))]
+    ["cut", name] => {
+      node = address(name, clients)
+      [:drop(Filter { from: [node] }), :drop(Filter { to: [node] })]
+    }
+    ["loss", number] => {
+      [:loss(Percent.of(whole_number(number)) else fail expected("a percentage up to 100", number))]
+    }
+    ["delay", least, most] => [:delay(delay(ticks(least), ticks(most)))]
+    ["heal"] => [:heal]
+    ["wait", number] => [:wait(ticks(number))]
+    ["settle"] => [:settle]
+    else => fail expected(usage(words[0]), line)
+  }
+}
+
+table usage(step: Str) -> Str {
+  "lie"              => "lie REPLICA LIE [to NODE...]"
+  "behave"           => "behave REPLICA"
+  "drop"             => "drop KIND [from NODE...] [to NODE...]"
+  "cut"              => "cut NODE"
+  "loss"             => "loss PERCENT"
+  "delay"            => "delay LEAST MOST"
+  "wait"             => "wait TICKS"
+  "heal" or "settle" => "nothing after the first word"
+  else               => "CLIENT: REQUEST, lie, behave, drop, cut, loss, delay, heal, wait or settle"
+}
+
+fn operation(text: Str) -> Operation {
+  match text.words().list() {
+    ["open", _, ..] => :open(text.trim_prefix("open").trim())
+    ["assign", ticket, person] => :assign(whole_number(ticket), person)
+    ["close", ticket] => :close(whole_number(ticket))
+    else => fail expected("open TITLE, assign TICKET PERSON or close TICKET", text)
+  }
+}
+
+fn tactic(liar: ReplicaId, word: Str, rest: [Str], clients: Set<Text>) -> Tactic {
+  lie = Lie.all.first_where(each => each.word == word)
+    else fail expected("one of {Lie.all.map(each => each.word).join(", ")}", word)
+
+  audience = nodes_after("to", rest, clients)
+  if lie == :equivocate and audience.is_empty() {
+    fail Mistake { message: "say who hears the other story, as in: equivocate to r3" }
+  }
+
+  Tactic { liar, lie, audience }
+}
+
+fn filter(word: Str, rest: [Str], clients: Set<Text>) -> Filter {
+  kind = copy Kind.all.first_where(each => each.word == word)
+  if kind is none and word != "all" {
+    fail expected("one of all, {Kind.all.map(each => each.word).join(", ")}", word)
+  }
+
+  split = rest.find("to") else rest.size
+  Filter {
+    kind,
+    from: nodes_after("from", rest[..split], clients),
+    to: nodes_after("to", rest[split..], clients),
+  }
+}
+
+// Reads a clause such as "to r2 r3", which may be left out.
+fn nodes_after(keyword: Str, words: [Str], clients: Set<Text>) -> List<Address> {
+  if words.is_empty() { return [] }
+  if words[0] != keyword or words.size == 1 { fail expected("{keyword} NODE...", words.join(" ")) }
+  words[1..].map(name => address(name, clients))
+}
+
+fn address(name: Str, clients: Set<Text>) -> Address {
+  if ReplicaId.from_name(name) is some(id) { return :replica(id) }
+  if not clients.has(name) {
+    fail expected("r0, r1, r2, r3 or a client of this script", name)
+  }
+
+  :client(name)
+}
+
+fn replica(name: Str) -> ReplicaId {
+  ReplicaId.from_name(name) else fail expected("r0, r1, r2 or r3", name)
+}
+
+fn client_name(name: Str) -> Text {
+  if name.words().count() != 1 or name is "from" | "to" or ReplicaId.from_name(name) is not none {
+    fail expected("a client's name, which is one word other than from, to or a replica's", name)
+  }
+
+  name
+}
+
+fn delay(least: u32, most: u32) -> Delay {
+  if not (1 <= least <= most) { fail expected("1 <= LEAST <= MOST", "{least} {most}") }
+  Delay { least, most }
+}
+
+fn ticks(word: Str) -> u32 {
+  u32.of(whole_number(word)) else fail expected("at most {u32.max_value()} ticks", word)
+}
+
+fn whole_number(word: Str) -> Int {
+  if word.to_int() is some(number) and number >= 0 { return number }
+  fail expected("a whole number below 2^63", word)
+}
+
+fn expected(wanted: Str, found: Str) -> Mistake {
+  Mistake { message: "expected {wanted}, but found \"{found}\"" }
+}

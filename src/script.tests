@@ -1,0 +1,71 @@
+test "every kind of step" {
+  script = """
+    # A comment: it may have a colon.
+
+    lie r0 equivocate to r2 r3
+    lie r0 deaf to bo
+    ann: open  Crash in #7: "no memory"
+    bo : assign 1 cy
+    ann:close 1
+    behave r0
+    drop all
+    drop pre-prepare from r0 to r1 r2
+    drop reply to ann
+    cut r3
+    loss 100
+    delay 2 9
+    wait 0
+    heal
+    settle
+    """
+  expect parse(script) == [
+    :lie(Tactic { liar: :r0, lie: :equivocate, audience: [:replica(:r2), :replica(:r3)] }),
+    :lie(Tactic { liar: :r0, lie: :deaf, audience: [:client("bo")] }),
+    :ask("ann", :open("Crash in #7: \"no memory\"")),
+    :ask("bo", :assign(1, "cy")),
+    :ask("ann", :close(1)),
+    :behave(:r0),
+    :drop(Filter {}),
+    :drop(Filter { kind: :pre_prepare, from: [:replica(:r0)], to: [:replica(:r1), :replica(:r2)] }),
+    :drop(Filter { kind: :reply, to: [:client("ann")] }),
+    :drop(Filter { from: [:replica(:r3)] }),
+    :drop(Filter { to: [:replica(:r3)] }),
+    :loss(100),
+    :delay(Delay { least: 2, most: 9 }),
+    :wait(0),
+    :heal,
+    :settle,
+  ]
+}
+
+test "a script saved on Windows reads the same" {
+  expect parse("\u{feff}heal\r\nann: open A\r\n") == [:heal, :ask("ann", :open("A"))]
+}
+
+fn complaint(line: Str) -> Text {
+  _ = parse("ann: close 1\n\n{line}") catch error { return "{error.line_number}: {error.message}" }
+  "none"
+}
+
+test complaint {
+  "ann: open"           => `3: expected open TITLE, assign TICKET PERSON or close TICKET, but found "open"`
+  "ann: close -1"       => `3: expected a whole number below 2^63, but found "-1"`
+  "ann: open \u{1b}[2J" => "3: a line can't hold control characters"
+  "lie r4 silent"       => `3: expected r0, r1, r2 or r3, but found "r4"`
+  "lie r0"              => `3: expected lie REPLICA LIE [to NODE...], but found "lie r0"`
+  "lie r0 equivocate"   => "3: say who hears the other story, as in: equivocate to r3"
+  "lie r0 silent r1"    => `3: expected to NODE..., but found "r1"`
+  "drop all from to r1" => `3: expected from NODE..., but found "from"`
+  "cut bo"              => `3: expected r0, r1, r2, r3 or a client of this script, but found "bo"`
+  "loss 101"            => `3: expected a percentage up to 100, but found "101"`
+  "delay 0 3"           => `3: expected 1 <= LEAST <= MOST, but found "0 3"`
+  "delay 4 3"           => `3: expected 1 <= LEAST <= MOST, but found "4 3"`
+  "wait 4294967296"     => `3: expected at most 4294967295 ticks, but found "4294967296"`
+}
+
+test "an unknown word or a bad name is refused, with what's allowed" {
+  expect complaint("dance").contains("heal, wait or settle")
+  expect complaint("lie r0 fib").contains("silent, deaf, equivocate")
+  expect complaint("drop votes").contains("all, request, pre-prepare")
+  expect complaint("{each("r1", "to", "", "ann lee")}: close 1").contains("a client's name")
+}
