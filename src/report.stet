@@ -1,0 +1,196 @@
+// Puts a run into words: what happened when, where it ended, and whether any harm was done.
+import ./audit { Audit }
+import ./evidence { Certificate, NewView, latest_ballots }
+import ./messages { Address, Event }
+import ./protocol { Ballot, Entry, Position, ReplicaId, Request, primary_of }
+import ./simulation { Happening, Simulation }
+import ./tracker { Operation, Outcome }
+
+pub fn render(run: Simulation, audit: Audit) -> Text {
+  sections = [timeline(run), replicas(run), state(run), verdict(run, audit)]
+  sections.filter(lines => not lines.is_empty()).map(lines => lines.join("\n") + "\n").join("\n")
+}
+
+fn timeline(run: Simulation) -> List<Text> {
+  var lines: List<Text> = [" tick"]
+  for record in run.timeline {
+    for index, line in happening_lines(record.happening) {
+      lines.push(
+        if index == 0 { "{"{record.tick}".pad_start(5)}  {line}" } else { "         {line}" }
+      )
+    }
+  }
+
+  if run.timeline.is_empty() { [] } else { lines }
+}
+
+// Returns a headline, and then any details.
+fn happening_lines(happening: Happening) -> List<Text> {
+  match happening {
+    :event(by, event) => event_lines(name_of(by), event)
+    :forgery(by, kind) => ["{by} forges a {kind.word}, and the simulator refuses it"]
+    :gave_up => ["the simulator gives up waiting for progress"]
+  }
+}
+
+fn event_lines(who: Str, event: Event) -> List<Text> {
+  match event {
+    :caught(first, second) => [
+      "{who} catches {primary_of(first.view)} telling two stories about position {first.position}",
+      entry_text(first.entry),
+      entry_text(second),
+    ]
+    :left_for(view, cause) => ["{who} leaves for view {view}: {cause.reason}"]
+    :announced(new_view) => {
+      senders = new_view.evidence.map(change => change.sender)
+      headline = "{who} announces view {new_view.view}, on evidence from {listed(senders)}"
+      [headline] + rebuilding(new_view)
+    }
+    :entered(view) => ["{who} checks the plan and enters view {view}"]
+    :rejected(view, flaw) => ["{who} rejects view {view}: {flaw.reason}"]
+    :accepted(answer) => [
+      "{who} accepts \"{outcome_text(answer.outcome)}\" from {answer.first} and {answer.second}"
+        + ", for {request_text(answer.request)}",
+    ]
+  }
+}
+
+// Sets each position of the plan beside the evidence for it.
+fn rebuilding(new_view: NewView) -> List<Text> {
+  var brought = Map<Position, Map<Ballot, List<ReplicaId>>>()
+  for change in new_view.evidence {
+    for certificate in change.prepared {
+      edit ballots = brought.get_or_insert(certificate.ballot.position, Map())
+      ballots.get_or_insert(certificate.ballot, []).push_unique(change.sender)
+    }
+  }
+
+  latest = latest_ballots(new_view.evidence)
+  var lines = List<Text>()
+  for position, entry in new_view.plan {
+    mark = if is_supported(latest, position, entry) { "" } else { "  <- against the evidence" }
+    lines.push("position {position}: {entry_text(entry)}{mark}")
+    ballots = brought.get(position) else {
+      lines.push("  nothing was prepared here")
+      continue
+    }
+
+    for ballot in ballots.keys().sorted_by(each => -each.view) {
+      what = if ballot.entry == entry { "" } else { "{entry_text(ballot.entry)} was " }
+      lines.push("  {what}prepared in view {ballot.view}, as shown by {listed(ballots[ballot])}")
+    }
+  }
+
+  if lines.is_empty() { ["nothing was prepared, so the plan is empty"] } else { lines }
+}
+
+fn is_supported(latest: [Ballot?], position: Position, entry: Entry) -> Bool {
+  position < latest.size and entry == (latest[position]?.entry else :no_op)
+}
+
+fn replicas(run: Simulation) -> List<Text> {
+  var lines: List<Text> = ["Replicas"]
+  for id in ReplicaId.all {
+    replica = run.replica(id)
+    standing = if replica.voter.is_active() { "in" } else { "waiting for" }
+    executed = replica.service.log.size.with_noun("position", "positions")
+    lines.push(
+      if run.cluster.liars.has(id) {
+        "  {id}  liar"
+      } else {
+        "  {id}  {standing} view {replica.voter.view}, executed {executed}"
+      }
+    )
+  }
+
+  lines
+}
+
+fn state(run: Simulation) -> List<Text> {
+  id = run.honest_ids().max_by(each => run.replica(each).service.log.size) else return []
+  service = run.replica(id).service
+  var lines = List<Text>()
+  if not service.log.is_empty() { lines.push("Log at {id}") }
+  for ballot in service.log {
+    lines.push("  {ballot.position}  {entry_text(ballot.entry)}")
+  }
+
+  tickets = service.state.tracker.tickets
+  if not tickets.is_empty() { lines.extend(["", "Tickets at {id}"]) }
+  for index, ticket in tickets {
+    status = if ticket.is_closed { "closed" } else { "open" }
+    assignee = if ticket.assignee is some(person) { "assigned to {person}" } else { "unassigned" }
+    lines.push("  {index + 1}  {ticket.title} ({status}, {assignee})")
+  }
+
+  lines
+}
+
+fn verdict(run: Simulation, audit: Audit) -> List<Text> {
+  forged = run.forgeries.values().sum()
+  var lines: List<Text> = [
+    "{run.now.with_noun("tick", "ticks")}, {run.network.sent.with_noun("message", "messages")}"
+      + " ({run.network.lost.with_commas()} lost, {forged.with_commas()} forged)",
+  ]
+  if run.cluster.liars.size > 1 {
+    lines.push("There's more than one liar, so nothing is promised.")
+  }
+
+  if audit.divergence is some(split) {
+    lines.push("DIVERGED at position {split.position}:")
+    for id in [split.first, split.second] {
+      lines.push("  {id} executed {entry_text(run.replica(id).service.log[split.position].entry)}")
+    }
+  }
+
+  for answer in audit.false_answers {
+    lines.push(
+      "FOOLED: \"{outcome_text(answer.outcome)}\" was accepted for {request_text(answer.request)}"
+    )
+  }
+
+  for request in audit.unanswered { lines.push("UNANSWERED: {request_text(request)}") }
+  if audit.is_safe() {
+    lines.push("The honest replicas agree, and every accepted reply is true.")
+  }
+
+  lines
+}
+
+fn name_of(address: Address) -> Text {
+  match address {
+    :replica(id) => id.name
+    :client(name) => name
+  }
+}
+
+fn listed(ids: [ReplicaId]) -> Text { ids.map(id => id.name).join(", ") }
+
+fn entry_text(entry: Entry) -> Text {
+  match entry {
+    :request(request) => request_text(request)
+    :no_op => "no-op"
+  }
+}
+
+fn request_text(request: Request) -> Text {
+  "{request.client}#{request.number + 1} {operation_text(request.operation)}"
+}
+
+fn operation_text(operation: Operation) -> Text {
+  match operation {
+    :open(title) => "open {title}"
+    :assign(ticket, person) => "assign {ticket} {person}"
+    :close(ticket) => "close {ticket}"
+  }
+}
+
+fn outcome_text(outcome: Outcome) -> Text {
+  match outcome {
+    :opened(ticket) => "opened ticket {ticket}"
+    :assigned(ticket, person) => "assigned ticket {ticket} to {person}"
+    :closed(ticket) => "closed ticket {ticket}"
+    :no_such_ticket(ticket) => "there's no ticket {ticket}"
+    :already_closed(ticket) => "ticket {ticket} is already closed"
+  }
+}
