@@ -33,6 +33,7 @@ pub type Event =
 
 pub table Cause | reason: Str {
   timeout       | "progress has stopped"
+  starved       | "a request is being passed over"
   two_stories   | "the primary told two stories"
   bad_new_view  | "the new primary can't be trusted"
   others_left   | "others have left"

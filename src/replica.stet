@@ -17,16 +17,17 @@ const window = 64
 pub type Replica {
   pub readonly voter: Voter,
   pub readonly service: Service,
-  decided: Map<Position, Ballot> = Map(),  // These wait for the positions before them.
-  seen: Set<Request> = Set(),
+  decided: Map<Position, Ballot> = Map(),           // These wait for the positions before them.
+  pending: Set<Request> = Set(),                    // Heard from their clients, but not executed.
   waiting: Deque<Request> = Deque(),                // Oldest first. The first isn't executed yet.
   proposals: Map<(View, Position), Entry> = Map(),  // The first that it heard for each position.
   unproposed: Deque<Request> = Deque(),             // Only the primary has any.
   next_position: Position = 0,
   departures: Map<ReplicaId, ViewChange> = Map(),  // The latest view change from each replica.
   announced: View = 0,                             // The last view that it announced as primary.
-  ticks_waited: Size = 0,
-  age: Size = 0,  // In ticks.
+  ticks_stalled: Size = 0,                         // Since it last executed anything in this view.
+  ticks_waited: Size = 0,                          // For the oldest request, in this view.
+  age: Size = 0,                                   // In ticks.
 }
   // It executes at each position only what a quorum has committed to there.
   claim every position, ballot in @service.log {
@@ -86,7 +87,7 @@ pub fn Replica.tick(edit self, edit out: Outbox) {
 
 fn Replica.on_request(edit self, request: Request, edit out: Outbox) {
   if @service.state.outcomes.has(request) { return @reply_to(request, edit out) }
-  if not @seen.add(request) { return }
+  if not @pending.add(request) { return }
   @waiting.push_back(request)
   if @is_primary() { @unproposed.push_back(request) }
 }
@@ -160,12 +161,14 @@ fn Replica.commit(edit self, ballot: Ballot, edit out: Outbox) {
 fn Replica.execute_decided(edit self, edit out: Outbox) {
   while @decided.swap_remove(@service.log.size) is some(ballot) {
     @service.execute(ballot)
-    if ballot.entry is :request(request) { @reply_to(request, edit out) }
+    @ticks_stalled = 0
+    if ballot.entry is :request(request) {
+      @pending.swap_remove(request)
+      @reply_to(request, edit out)
+    }
   }
 
-  // Only the oldest request restarts the timer, so a primary can't starve one client by serving
-  // others.
-  while @waiting.first() is some(oldest) and @service.state.outcomes.has(oldest) {
+  while @waiting.first() is some(oldest) and not @pending.has(oldest) {
     _ = @waiting.pop_front()
     @ticks_waited = 0
   }

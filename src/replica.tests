@@ -93,12 +93,12 @@ test "a replica leaves when a request waits too long, and goes no further until 
   expect backup.view_after(2 * base_timeout - 1) == 1 and backup.view_after(1) == 2
 }
 
-test "serving a later request doesn't restart the timer" {
+test "serving a later request only buys the primary a tick for each that's pending" {
   var backup = Replica(:r2)
   _ = backup.feed([:request(opening(0)), :request(opening(1))])
   expect backup.view_after(base_timeout - 1) == 0
   _ = backup.feed(commitments(ballot_for(1, 0)))
-  expect backup.service.log.size == 1 and backup.view_after(1) == 1
+  expect backup.service.log.size == 1 and backup.view_after(1) == 0 and backup.view_after(1) == 1
 }
 
 test "a replica follows two others, but not one, and not a malformed view change" {

@@ -9,9 +9,14 @@ fn Replica.watch_primary(edit self, edit out: Outbox) {
   if not is_owed_progress { return }
 
   // Each view gets longer than the last, so that one is long enough however slow the network is.
+  timeout = base_timeout * (@voter.view + 1)
+  @ticks_stalled += 1
   @ticks_waited += 1
-  if @ticks_waited >= base_timeout * (@voter.view + 1) {
+  if @ticks_stalled >= timeout {
     @leave_for(@voter.view + 1, :timeout, edit out)
+  } else if @ticks_waited >= timeout + @pending.size {
+    // A busy primary gets a tick more for each request in the queue, but can't starve one for good.
+    @leave_for(@voter.view + 1, :starved, edit out)
   }
 }
 
@@ -25,7 +30,7 @@ fn Replica.has_quorum_left(self) -> Bool {
 
 fn Replica.leave_for(edit self, view: View, cause: Cause, edit out: Outbox) {
   change = @voter.leave_for(view) else panic("a replica only leaves for a later view")
-  @ticks_waited = 0
+  (@ticks_stalled, @ticks_waited) = (0, 0)
   @unproposed.clear()
   out.events.push(:left_for(view, cause))
   out.broadcast(:view_change(change))
@@ -79,7 +84,7 @@ fn Replica.on_new_view(edit self, new_view: NewView, edit out: Outbox) {
 
 fn Replica.start_view(edit self, plan: [Entry], edit out: Outbox) {
   view = @voter.view
-  @ticks_waited = 0
+  (@ticks_stalled, @ticks_waited) = (0, 0)
 
   // It votes again even on what it has executed, since the others may need that vote.
   for position, entry in plan { @back(Ballot { view, position, entry }, edit out) }

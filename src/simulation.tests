@@ -28,6 +28,11 @@ test "with no faults, requests are answered in the first view" (seed: u64) {
   expect run.views() == [0, 0, 0, 0] and run.log_sizes() == [3, 3, 3, 3]
 }
 
+test "an honest primary keeps its place under a long queue" {
+  run = play(List.filled_by(600, n => opens("client{n}")))
+  expect run.outcomes().size == 600 and run.views() == [0, 0, 0, 0]
+}
+
 test "a request takes five hops" {
   expect play([:delay(Delay { least: 2, most: 2 }), opens("ann")]).now == 10
 }
