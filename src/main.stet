@@ -12,6 +12,7 @@ data Options {
   script: cli.FileOrDash?,  // the script, or else standard input
   seed: u64 = 1,            // decides the network's delays and losses
   patience: u32 = 10_000,   // give up after this many ticks without progress
+  trace: Bool,              // also print every message
 }
 
 Options is cli.Cli { script as "SCRIPT" }
@@ -35,7 +36,8 @@ fn main() -> u8 {
     return stop(:bad_input, "line {e.line_number}: {e.message}")
   }
 
-  run = simulation.play(steps, Settings { seed: options.seed, patience: options.patience })
+  settings = Settings { seed: options.seed, patience: options.patience, is_traced: options.trace }
+  run = simulation.play(steps, settings)
   findings = Audit.of(run)
   io.with_stdout(print => print(report.render(run, findings))) catch e {
     return stop(:lost_output, "the report is incomplete: {e}")

@@ -29,6 +29,19 @@ test "a seed repeats its run, and another seed gives another" with scenarios {
   })
 }
 
+test "a trace shows each phase, and what was lost" with scenarios {
+  with_tool(() => {
+    stdout = run_command("--trace", input: "delay 1 1\ndrop reply from r3\nann: close 1\n").stdout
+    expect stdout.contains("    1    ann -> r0 request ann#1 close 1\n")
+    expect stdout.contains(
+      "    2    r0 -> r1 pre-prepare by r0, view 0, position 0: ann#1 close 1\n"
+    )
+    expect stdout.contains("    3    r1 -> r2 prepare by r1, view 0, position 0: ann#1 close 1\n")
+    expect stdout.contains("    4    r2 -> r3 commit by r2, view 0, position 0: ann#1 close 1\n")
+    expect stdout.contains("    4    r3 -> ann reply by r3: there's no ticket 1 (lost)\n")
+  })
+}
+
 test "a run that gives up lists what's unanswered, and exits with 1" with scenarios {
   with_tool(() => {
     result = run_command("--patience 30", input: "cut ann\nann: close 1\n")

@@ -1,8 +1,9 @@
 // Puts a run into words: what happened when, where it ended, and whether any harm was done.
 import ./audit { Audit }
-import ./evidence { Certificate, NewView, latest_ballots }
-import ./messages { Address, Event }
-import ./protocol { Ballot, Entry, Position, ReplicaId, Request, primary_of }
+import ./evidence { NewView, latest_ballots }
+import ./messages { Address, Envelope, Event, Message }
+import ./network { kind_of }
+import ./protocol { Ballot, Entry, Position, ReplicaId, Request, Vote, primary_of }
 import ./simulation { Happening, Simulation }
 import ./tracker { Operation, Outcome }
 
@@ -29,6 +30,8 @@ fn happening_lines(happening: Happening) -> List<Text> {
   match happening {
     :event(by, event) => event_lines(name_of(by), event)
     :forgery(by, kind) => ["{by} forges a {kind.word}, and the simulator refuses it"]
+    :arrived(envelope) => ["  {envelope_text(envelope)}"]
+    :lost(envelope) => ["  {envelope_text(envelope)} (lost)"]
     :gave_up => ["the simulator gives up waiting for progress"]
   }
 }
@@ -155,6 +158,24 @@ fn verdict(run: Simulation, audit: Audit) -> List<Text> {
   }
 
   lines
+}
+
+fn envelope_text(envelope: Envelope) -> Text {
+  route = "{name_of(envelope.from)} -> {name_of(envelope.to)}"
+  "{route} {kind_of(envelope.message).word} {message_text(envelope.message)}"
+}
+
+fn message_text(message: Message) -> Text {
+  match message {
+    :request(request) => request_text(request)
+    :vote(Vote { sender, ballot, .. }) => {
+      "by {sender}, view {ballot.view}, position {ballot.position}: {entry_text(ballot.entry)}"
+    }
+    :view_change(change) => "for view {change.view}, with {change.prepared.size} prepared"
+    :new_view(new_view) => "for view {new_view.view}, with {new_view.plan.size} planned"
+    :reply(reply) => "by {reply.sender}: {outcome_text(reply.outcome)}"
+    :status(status) => "with {status.executed} executed"
+  }
 }
 
 fn name_of(address: Address) -> Text {

@@ -24,12 +24,15 @@ pub type Step =
 
 pub data Settings {
   seed: u64 = 1,
-  patience: u32 = 10_000,  // Settling gives up after this many ticks without progress.
+  patience: u32 = 10_000,   // Settling gives up after this many ticks without progress.
+  is_traced: Bool = false,  // Whether the timeline has every message.
 }
 
 pub type Happening =
   | event(by: Address, Event)
   | forgery(by: ReplicaId, Kind)  // Only the first of each kind is recorded.
+  | arrived(Envelope)
+  | lost(Envelope)
   | gave_up
 
 pub data Record { tick: Tick, happening: Happening }
@@ -114,6 +117,7 @@ fn Simulation.advance(edit self) {
 }
 
 fn Simulation.deliver(edit self, envelope: Envelope) {
+  if @settings.is_traced and envelope.from != envelope.to { @record(:arrived(envelope)) }
   if @adversary.is_ignoring(envelope) { return }
   out = @cluster.deliver(envelope) catch _ { return @note_forgery(envelope) }
   @dispatch(out)
@@ -134,7 +138,9 @@ fn Simulation.dispatch(edit self, take intended: Outbox) {
     if @liar_at(out.owner) is none or event is :announced(_) { @record(:event(out.owner, event)) }
   }
 
-  for envelope in take out.envelopes { _ = @network.send(@now, envelope) }
+  for envelope in take out.envelopes {
+    if not @network.send(@now, envelope) and @settings.is_traced { @record(:lost(envelope)) }
+  }
 }
 
 fn Simulation.liar_at(self, address: Address) -> ReplicaId? {
