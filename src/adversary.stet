@@ -42,9 +42,8 @@ pub fn Adversary.intercept(edit self, take out: Outbox) -> Outbox {
     @overheard = copy @overheard.last_items(1) + [request]
   }
 
-  for tactic in @tactics {
-    if out.owner != :replica(tactic.liar) { continue }
-    out.envelopes = out.envelopes.flat_map(envelope => @distort(tactic, envelope))
+  if out.owner is :replica(id) and @tactics.any(tactic => tactic.liar == id) {
+    out.envelopes = out.envelopes.flat_map(envelope => @distort(id, envelope))
   }
 
   // The timeline shows the new views that were really sent.
@@ -65,10 +64,15 @@ fn Tactic.covers(self, liar: Address, other: Address) -> Bool {
   liar == :replica(@liar) and other != liar and (@audience.is_empty() or @audience.has(other))
 }
 
-fn Adversary.distort(self, tactic: Tactic, envelope: Envelope) -> List<Envelope> {
-  if not tactic.covers(envelope.from, envelope.to) { return [envelope] }
-  @lies_for(tactic.liar, tactic.lie, envelope.message)
-    .map(message => Envelope { ..envelope, message })
+// Lies add up in the order that they began, and each is told once, however many tactics ask for it.
+fn Adversary.distort(self, liar: ReplicaId, envelope: Envelope) -> List<Envelope> {
+  tactics = @tactics.filter(tactic => tactic.covers(envelope.from, envelope.to))
+  var messages: List<Message> = [envelope.message]
+  for lie in Set.of(tactics.map(tactic => tactic.lie)) {
+    messages = messages.flat_map(message => @lies_for(liar, lie, message))
+  }
+
+  messages.map(message => Envelope { ..envelope, message })
 }
 
 fn Adversary.lies_for(self, liar: ReplicaId, lie: Lie, truth: Message) -> List<Message> {

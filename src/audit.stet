@@ -1,5 +1,4 @@
-// Looks over a finished run for harm. With at most one liar, it's proved that only `unanswered` can
-// have anything in it.
+// Looks over a finished run for harm, which shows what more than one liar can do.
 import ./client { Answer }
 import ./protocol { Position, ReplicaId, Request }
 import ./simulation { Simulation }

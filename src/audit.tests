@@ -87,6 +87,19 @@ test "a liar that shows its new view to one replica doesn't strand the other two
   check_random_script(327705, :r1)
 }
 
+test "however many replicas lie, the run ends, and each request is accounted for" (seed: u64) {
+  set_time_limit(120s)
+  var rng = random.new(seed)
+  steps = List.filled_by(40, _ => {
+    liar = ReplicaId.all[rng.below(4)]
+    random_step(edit rng, liar)
+  })
+
+  run = play(steps, Settings { seed, patience: 200 })
+  expect run.cluster.answers.size + Audit.of(run).unanswered.size
+    == steps.count(step => step is :ask(_, _))
+}
+
 fn both_lie(lie: Lie, audience: [Address]) -> List<Step> {
   [ReplicaId.r0, :r1].map(liar => Step.lie(Tactic { liar, lie, audience }))
 }

@@ -146,3 +146,9 @@ test "hiding or forging evidence doesn't erase what was prepared" (seed: u64) {
   expect run.views() == [1, 1, 1] and run.entries(:r2) is [:request(_)]
   expect run.replica(:r2).voter.planned() == 1
 }
+
+test "a lie that two lines ask for is told once" {
+  once = play([lies(:r3, :forge), opens("ann")])
+  twice = play([lies(:r3, :forge), lies(:r3, :forge, [:r0, :r1]), opens("ann")])
+  expect twice.forgeries == once.forgeries
+}
