@@ -113,20 +113,15 @@ fn Replica.on_vote(edit self, vote: Vote, edit out: Outbox) {
 
 fn Replica.propose(edit self, edit out: Outbox) {
   while @next_position < @window_start() + window / 2 and @unproposed.pop_front() is some(request) {
-    @back(
-      Ballot { view: @voter.view, position: @next_position, entry: :request(request) },
-      edit out,
-    )
+    ballot = Ballot { view: @voter.view, position: @next_position, entry: :request(request) }
+    @back(ballot, edit out)
     @next_position += 1
   }
 }
 
 fn Replica.on_proposal(edit self, ballot: Ballot, edit out: Outbox) {
-  first = Ballot {
-    ..ballot,
-    entry: @proposals.get_or_insert((ballot.view, ballot.position), ballot.entry),
-  }
-
+  slot = (ballot.view, ballot.position)
+  first = Ballot { ..ballot, entry: @proposals.get_or_insert(slot, ballot.entry) }
   if first == ballot {
     if ballot.position < @window_start() + window { @back(ballot, edit out) }
   } else if ballot.view == @voter.view {

@@ -59,6 +59,7 @@ pub proof fn longer_log_keeps_outcomes(short: [Ballot], long: [Ballot]) {
   claim if replay(short) is some(was) and replay(long) is some(now) { keeps_outcomes(was, now) }
 
   if short.size == long.size {
+    // Two replicas may have executed an entry in different views, but a replay ignores views.
     same_entries_replay_alike(short, long)
   } else {
     longer_log_keeps_outcomes(short, long[..long.size - 1])
