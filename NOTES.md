@@ -15,3 +15,23 @@
 5. A request takes effect once, however often it's sent or ordered.
 6. No ticket is lost, and a closed ticket never changes.
 7. With at most one liar, every request is answered once the network delivers messages again.
+
+## Other rules that a user would notice
+- A replica that any `lie` line names is a liar for the whole run. The report leaves out its state
+  and its events, apart from the views that it announces and its first forgery of each kind.
+- Views and positions count from 0. Tickets and each client's requests count from 1.
+- A ticket can be reassigned while it's open. A refusal, such as for a missing ticket, is an answer
+  like any other, and takes a position.
+- A client sends its request to all four replicas, and repeats it every 20 ticks.
+- The primary's pre-prepare counts as its first-round vote, and any three such votes prepare an entry.
+- A replica executes an entry on three commits from one view, even a view that it isn't in.
+- A replica leaves view v if a request is waiting and it has executed nothing for 40 × (v + 1) ticks.
+  It also leaves if its oldest request has waited that long, plus a tick for each pending request.
+- It leaves at once if it holds two proposals that the primary signed for one position, if the new
+  view that it's waiting for is invalid, or if two others have left.
+- A replica that leaves alone stops voting until the others change view, but goes on executing.
+- Every 10 ticks, replicas send each other a `status`, and get back the messages that they lack.
+- A backup ignores a proposal that's 64 or more positions past both its log and the view's plan. A
+  primary stays within 32.
+- A `settle` that runs out of patience is noted in the timeline, and the script goes on.
+- A script with a mistake isn't played at all.
