@@ -21,6 +21,22 @@ test "each scenario prints its report" with scenarios {
   })
 }
 
+test "each version of a view is shown once, and named by those who check it" with scenarios {
+  name = each(
+    "late-good-plan",
+    "late-announcement",
+    "late-bad-plan",
+    "late-thin-evidence",
+    "back-to-bad-plan",
+    "two-plans",
+    "lost-announcement",
+  )
+  with_tool(() => {
+    expect run_command("", input: sample("{name}.txt"))
+      == CommandResult { exit_code: 0, stdout: sample("{name}.out") }
+  })
+}
+
 test "a seed repeats its run, and another seed gives another" with scenarios {
   with_tool(() => {
     first = run_command("in --seed 5")
