@@ -1,0 +1,143 @@
+// These tests read the printed timeline back, and hold it against the messages that really went.
+import random
+import ./adversary { Lie, Tactic }
+import ./network { Delay, Filter }
+import ./simulation { Settings, Step, play }
+
+// Up to two liars take over as primary, and change their lies while their new views are resent.
+fn troubled_handovers(seed: u64, delay: Delay) -> Simulation {
+  var rng = random.new(seed)
+  liars = rng.sample([ReplicaId.r1, :r2], rng.between(1, 2))
+  start: List<Step> = [
+    :delay(delay),
+    :drop(Filter { kind: :commit }),
+    :ask("ann", :open("trouble")),
+    :wait(35),
+  ]
+  steps = start + List.filled_by(30, _ => random_step(edit rng, liars)) + [:heal]
+  play(steps, Settings { seed, patience: 100, is_traced: true })
+}
+
+fn random_step(edit rng: random.Rng, liars: [ReplicaId]) -> Step {
+  any_lie = Lie.all[rng.below(Lie.all.size)]
+  lies: List<Lie> = [:bad_plan, :thin_evidence, :hide_evidence, :silent, any_lie]
+  liar = liars[rng.below(liars.size)]
+  nodes = rng.sample(ReplicaId.all, rng.below(4)).map(id => Address.replica(id))
+  match rng.below(12) {
+    0..=2 => :lie(Tactic { liar, lie: lies[rng.below(lies.size)], audience: nodes })
+    3 | 4 => :behave(liar)
+    5 | 6 => :drop(Filter { kind: :new_view, to: nodes })
+    7 => :heal
+    8 => :drop(Filter { kind: :commit })
+    else => :wait(u32(rng.below(25)))
+  }
+}
+
+data Paragraph { tick: Int, headline: Text, details: List<Text> = [] }
+
+// There's one for each record of the timeline.
+fn paragraphs(run: Simulation) -> List<Paragraph> {
+  var found = List<Paragraph>()
+  for line in timeline(run)[1..] {
+    if line[..5].trim().to_int() is some(tick) {
+      found.push(Paragraph { tick, headline: line[7..] })
+    } else {
+      found[found.size - 1].details.push(line[9..])
+    }
+  }
+
+  expect found.size == run.timeline.size
+  found
+}
+
+// Returns the view and version that follow these words, as in "1" or "1 (version 2)".
+fn Paragraph.name_after(self, words: Str) -> Text? {
+  rest = try @headline.cut_text("{words} view ").1
+  rest.cut(',').0.cut(':').0
+}
+
+fn announcement(tick: Int, name: Str, new_view: NewView) -> Paragraph {
+  senders = listed(new_view.evidence.map(change => change.sender))
+  headline = "{primary_of(new_view.view)} announces view {name}, on evidence from {senders}"
+  Paragraph { tick, headline, details: rebuilding(new_view) }
+}
+
+test "a replica enters or rejects only what was shown under that name, and never a marked plan" (
+  seed: u64,
+) {
+  set_time_limit(120s)
+  run = troubled_handovers(seed, Delay { least: 1, most: each(u32(3), 15) })
+  var shown = Map<Text, Paragraph>(), received = Map<Address, NewView>()
+  for index, paragraph in paragraphs(run) {
+    happening = run.timeline[index].happening
+    if happening is :arrived(Envelope { to, message: :new_view(new_view), .. }) {
+      received[to] = new_view
+    }
+
+    if paragraph.name_after("announces") is some(name) {
+      expect not shown.has(name)
+      shown[name] = paragraph
+    }
+
+    entered = paragraph.name_after("enters")
+    name = entered else paragraph.name_after("rejects") else continue
+    id = ReplicaId.from_name(paragraph.headline[..2]) else panic("only replicas check plans")
+    view = name.cut(' ').0.to_int() else panic("a name begins with its view")
+
+    // A trace leaves out what a primary sends to itself, so ask the primary what that was.
+    checked = if id == primary_of(view) {
+      mandate = run.replica(id).voter.mandates[view]
+      NewView { view, evidence: mandate.evidence, plan: mandate.plan }
+    } else {
+      received[:replica(id)]
+    }
+
+    expect shown.has(name)
+    expect shown[name] == announcement(shown[name].tick, name, checked)
+    if entered is not none {
+      expect shown[name].details.all(line => not line.contains("against the evidence"))
+    }
+  }
+}
+
+// Returns each new view that went to another replica, with its tick, in the order sent. Every
+// message has to take one tick.
+fn sendings(run: Simulation) -> List<(Int, NewView)> {
+  var sent = List<(Int, Int, NewView)>()
+  for record in run.timeline {
+    (tick, envelope) = match record.happening {
+      :arrived(arrival) => (record.tick - 1, arrival)
+      :lost(loss) => (Int(record.tick), loss)
+      else => continue
+    }
+
+    if envelope.message is :new_view(new_view) and envelope.to is :replica(id) {
+      sent.push((tick, Int(id), new_view))
+    }
+  }
+
+  sent.sorted_by(((tick, to, _)) => (tick, to)).map(((tick, _, new_view)) => (tick, new_view))
+}
+
+test "each version is shown once, when it's first sent, and numbered in that order" (seed: u64) {
+  set_time_limit(120s)
+  run = troubled_handovers(seed, Delay { least: 1, most: 1 })
+  var seen = List<NewView>(), expected = List<Paragraph>()
+  for (tick, new_view) in sendings(run) {
+    if seen.has(new_view) { continue }
+    seen.push(new_view)
+    number = seen.count(each => each.view == new_view.view)
+    name = if number == 1 { "{new_view.view}" } else { "{new_view.view} (version {number})" }
+    expected.push(announcement(tick, name, new_view))
+  }
+
+  // What was sent in the last tick may not be in the trace yet.
+  shown = paragraphs(run).filter(each => each.name_after("announces") is not none)
+  for id in ReplicaId.all {
+    expect by_primary(shown, id, run.now) == by_primary(expected, id, run.now)
+  }
+}
+
+fn by_primary(announcements: [Paragraph], id: ReplicaId, before: Int) -> List<Paragraph> {
+  announcements.filter(each => each.headline.starts_with(id.name) and each.tick < before)
+}
