@@ -1,7 +1,7 @@
 // The scripted lies. A liar runs the honest code, and the adversary rewrites what that sends. The
 // proofs assume nothing about this module.
 import ./evidence { Certificate, NewView, ViewChange, plan_from }
-import ./messages { Address, Envelope, Event, Message, Outbox }
+import ./messages { Address, Envelope, Message, Outbox }
 import ./protocol { Ballot, Entry, ReplicaId, Reply, Request, Vote }
 import ./tracker { Outcome }
 
@@ -44,16 +44,6 @@ pub fn Adversary.intercept(edit self, take out: Outbox) -> Outbox {
 
   if out.owner is :replica(id) and @tactics.any(tactic => tactic.liar == id) {
     out.envelopes = out.envelopes.flat_map(envelope => @distort(id, envelope))
-  }
-
-  // The timeline shows the new views that were really sent.
-  if out.events.any(event => event is :announced(_)) {
-    out.events.retain(event => event is not :announced(_))
-    for envelope in out.envelopes {
-      if envelope.to != out.owner and envelope.message is :new_view(new_view) {
-        out.events.push_unique(:announced(new_view))
-      }
-    }
   }
 
   out

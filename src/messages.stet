@@ -23,12 +23,13 @@ pub type Address = replica(ReplicaId) | client(Text)
 // The network fills in `from`. A signed message may be passed on, so its signer can be another.
 pub data Envelope { from: Address, to: Address, message: Message }
 
-pub type Event =
+// A `V` stands for the new view that a replica checked. The replica reports all of it, and the
+// timeline keeps only its version.
+pub type Event<V> =
   | caught(first: Ballot, second: Entry)  // The primary proposed both for one position.
   | left_for(View, Cause)
-  | announced(NewView)
-  | entered(View)
-  | rejected(View, Flaw)
+  | entered(V)
+  | rejected(V, Flaw)
   | accepted(Answer)
 
 pub table Cause | reason: Str {
@@ -40,7 +41,11 @@ pub table Cause | reason: Str {
 }
 
 // Collects what one node sends and reports in one step.
-pub data Outbox { owner: Address, envelopes: List<Envelope> = [], events: List<Event> = [] }
+pub data Outbox {
+  owner: Address,
+  envelopes: List<Envelope> = [],
+  events: List<Event<NewView>> = [],
+}
 
 pub fn Outbox.send(edit self, take to: Address, take message: Message) {
   @envelopes.push(Envelope { from: @owner, to, message })

@@ -57,7 +57,6 @@ fn Replica.announce_if_ready(edit self, edit out: Outbox) {
   evidence = senders.filter_map(id => @departures.get(id))
   new_view = NewView { view, plan: plan_from(evidence), evidence }
   @announced = view
-  out.events.push(:announced(new_view))
   out.broadcast(:new_view(new_view))
 }
 
@@ -67,7 +66,7 @@ fn Replica.on_new_view(edit self, new_view: NewView, edit out: Outbox) {
   view = new_view.view
   if not @voter.may_enter(view) { return }
   mandate = new_view.verify() catch flaw {
-    out.events.push(:rejected(view, flaw))
+    out.events.push(:rejected(new_view, flaw))
 
     // A liar mustn't be able to unseat a working primary by announcing a bad view of its own.
     if view == @voter.view { @leave_for(view + 1, :bad_new_view, edit out) }
@@ -78,7 +77,7 @@ fn Replica.on_new_view(edit self, new_view: NewView, edit out: Outbox) {
   if view > @voter.view { @leave_for(view, :others_left, edit out) }
 
   @voter.enter(mandate)
-  out.events.push(:entered(view))
+  out.events.push(:entered(new_view))
   @start_view(new_view.plan, edit out)
 }
 

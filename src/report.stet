@@ -6,6 +6,7 @@ import ./network { kind_of }
 import ./protocol { Ballot, Entry, Position, ReplicaId, Request, Vote, primary_of }
 import ./simulation { Happening, Simulation }
 import ./tracker { Operation, Outcome }
+import ./versions { Version, Versions }
 
 pub fn render(run: Simulation, audit: Audit) -> Text {
   sections = [timeline(run), replicas(run), state(run), verdict(run, audit)]
@@ -15,7 +16,7 @@ pub fn render(run: Simulation, audit: Audit) -> Text {
 fn timeline(run: Simulation) -> List<Text> {
   var lines: List<Text> = [" tick"]
   for record in run.timeline {
-    for index, line in happening_lines(record.happening) {
+    for index, line in happening_lines(record.happening, run.versions) {
       lines.push(
         if index == 0 { "{"{record.tick}".pad_start(5)}  {line}" } else { "         {line}" }
       )
@@ -26,9 +27,15 @@ fn timeline(run: Simulation) -> List<Text> {
 }
 
 // Returns a headline, and then any details.
-fn happening_lines(happening: Happening) -> List<Text> {
+fn happening_lines(happening: Happening, versions: Versions) -> List<Text> {
   match happening {
     :event(by, event) => event_lines(name_of(by), event)
+    :announced(by, version) => {
+      new_view = versions.get(version) else panic("every version that's announced is kept")
+      senders = listed(new_view.evidence.map(change => change.sender))
+      headline = "{name_of(by)} announces {version_text(version)}, on evidence from {senders}"
+      [headline] + rebuilding(new_view)
+    }
     :forgery(by, kind) => ["{by} forges a {kind.word}, and the simulator refuses it"]
     :arrived(envelope) => ["  {envelope_text(envelope)}"]
     :lost(envelope) => ["  {envelope_text(envelope)} (lost)"]
@@ -36,7 +43,7 @@ fn happening_lines(happening: Happening) -> List<Text> {
   }
 }
 
-fn event_lines(who: Str, event: Event) -> List<Text> {
+fn event_lines(who: Str, event: Event<Version>) -> List<Text> {
   match event {
     :caught(first, second) => [
       "{who} catches {primary_of(first.view)} telling two stories about position {first.position}",
@@ -44,13 +51,8 @@ fn event_lines(who: Str, event: Event) -> List<Text> {
       entry_text(second),
     ]
     :left_for(view, cause) => ["{who} leaves for view {view}: {cause.reason}"]
-    :announced(new_view) => {
-      senders = new_view.evidence.map(change => change.sender)
-      headline = "{who} announces view {new_view.view}, on evidence from {listed(senders)}"
-      [headline] + rebuilding(new_view)
-    }
-    :entered(view) => ["{who} checks the plan and enters view {view}"]
-    :rejected(view, flaw) => ["{who} rejects view {view}: {flaw.reason}"]
+    :entered(version) => ["{who} checks the plan and enters {version_text(version)}"]
+    :rejected(version, flaw) => ["{who} rejects {version_text(version)}: {flaw.reason}"]
     :accepted(answer) => [
       "{who} accepts \"{outcome_text(answer.outcome)}\" from {answer.first} and {answer.second}"
         + ", for {request_text(answer.request)}",
@@ -183,6 +185,10 @@ fn name_of(address: Address) -> Text {
     :replica(id) => id.name
     :client(name) => name
   }
+}
+
+fn version_text(version: Version) -> Text {
+  "view {version.view}" + if version.number == 1 { "" } else { " (version {version.number})" }
 }
 
 fn listed(ids: [ReplicaId]) -> Text { ids.map(id => id.name).join(", ") }

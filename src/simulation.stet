@@ -1,11 +1,13 @@
 // Plays a script on the cluster, over the simulated network, and keeps a timeline of what happened.
 import ./adversary { Adversary, Tactic }
 import ./cluster { Cluster, sending }
+import ./evidence { NewView }
 import ./messages { Address, Envelope, Event, Outbox }
 import ./network { Delay, Filter, Kind, Network, Percent, Tick, kind_of }
 import ./protocol { ReplicaId }
 import ./replica { Replica }
 import ./tracker { Operation }
+import ./versions { Version, Versions }
 
 // A client repeats its request this often.
 const retry_interval = 20
@@ -29,7 +31,8 @@ pub data Settings {
 }
 
 pub type Happening =
-  | event(by: Address, Event)
+  | event(by: Address, Event<Version>)
+  | announced(by: Address, Version)
   | forgery(by: ReplicaId, Kind)  // Only the first of each kind is recorded.
   | arrived(Envelope)
   | lost(Envelope)
@@ -43,6 +46,7 @@ pub type Simulation {
   pub readonly network: Network,
   pub readonly now: Tick = 0,
   pub readonly timeline: List<Record> = [],
+  pub readonly versions: Versions = Versions(),
   pub readonly forgeries: Map<(ReplicaId, Kind), Int> = Map(),
   adversary: Adversary = Adversary(),
 }
@@ -133,14 +137,35 @@ fn Simulation.note_forgery(edit self, envelope: Envelope) {
 fn Simulation.dispatch(edit self, take intended: Outbox) {
   out = @adversary.intercept(intended)
 
-  // What a liar thinks means nothing, so only its announcements are recorded.
-  for event in out.events {
-    if @liar_at(out.owner) is none or event is :announced(_) { @record(:event(out.owner, event)) }
+  // What a liar thinks means nothing, so its events aren't recorded.
+  if @liar_at(out.owner) is none {
+    for event in out.events { @record(:event(out.owner, @with_version(event))) }
+  }
+
+  // Announcements are read from what really goes out, since a liar can change even what it resends.
+  for envelope in out.envelopes {
+    if envelope.to != out.owner and envelope.message is :new_view(new_view) {
+      if @versions.add(new_view) is some(version) { @record(:announced(out.owner, version)) }
+    }
   }
 
   for envelope in take out.envelopes {
     if not @network.send(@now, envelope) and @settings.is_traced { @record(:lost(envelope)) }
   }
+}
+
+fn Simulation.with_version(self, event: Event<NewView>) -> Event<Version> {
+  match event {
+    :entered(new_view) => :entered(@version_of(new_view))
+    :rejected(new_view, flaw) => :rejected(@version_of(new_view), flaw)
+    :caught(first, second) => :caught(first, second)
+    :left_for(view, cause) => :left_for(view, cause)
+    :accepted(answer) => :accepted(answer)
+  }
+}
+
+fn Simulation.version_of(self, new_view: NewView) -> Version {
+  @versions.find(new_view) else panic("an honest replica only checks what has been announced")
 }
 
 fn Simulation.liar_at(self, address: Address) -> ReplicaId? {

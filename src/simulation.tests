@@ -88,7 +88,7 @@ fn lies(liar: ReplicaId, lie: Lie, audience: [ReplicaId] = []) -> Step {
   :lie(Tactic { liar, lie, audience: audience.map(id => Address.replica(id)) })
 }
 
-fn Simulation.events(self) -> List<Event> {
+fn Simulation.events(self) -> List<Event<Version>> {
   @timeline.filter_map(record => if record.happening is :event(_, event) { event } else { none })
 }
 
@@ -136,7 +136,8 @@ fn handover_with(lie: Lie, seed: u64) -> Simulation {
 test "a new primary's false plan is rejected, and the next keeps the request" (seed: u64) {
   (lie, flaw) = each((Lie.bad_plan, Flaw.wrong_plan), (Lie.thin_evidence, Flaw.too_few_replicas))
   run = handover_with(lie, seed)
-  expect run.events().has(:rejected(1, flaw)) and not run.events().has(:entered(1))
+  expect run.events().has(:rejected(Version { view: 1, number: 1 }, flaw))
+  expect run.events().all(event => event is not :entered(Version { view: 1, .. }))
   expect run.views() == [2, 2, 2] and run.replica(:r2).voter.planned() == 1
   expect run.outcomes() == [:opened(1)]
 }
