@@ -93,6 +93,15 @@ fn is_supported(latest: [Ballot?], position: Position, entry: Entry) -> Bool {
   position < latest.size and entry == (latest[position]?.entry else :no_op)
 }
 
+// No position is marked as against the evidence in a plan that passes a replica's check.
+pub proof fn entered_plans_are_unmarked(new_view: NewView) {
+  claim if new_view.verify() succeeds {
+    every position, entry in new_view.plan {
+      is_supported(latest_ballots(new_view.evidence), position, entry)
+    }
+  }
+}
+
 fn replicas(run: Simulation) -> List<Text> {
   var lines: List<Text> = ["Replicas"]
   for id in ReplicaId.all {
