@@ -1,11 +1,7 @@
 # Notes
 
 ## Open questions about the spec
-- **Should there be checkpoints?** The spec names only the three phases and the view change, so
-  there are none. Replicas keep all their votes, and a new view's plan starts from the first position.
-- **May a script have two liars?** The spec promises nothing then. It's allowed, so that you can
-  watch the promise break, and the report says so.
-- **Can clients lie?** The spec speaks only of servers, so clients are honest.
+None.
 
 ## Rules that must always hold
 1. With at most one liar, honest replicas never execute different requests at the same position.
@@ -15,10 +11,18 @@
 5. A request takes effect once, however often it's sent or ordered.
 6. No ticket is lost, and a closed ticket never changes.
 7. With at most one liar, every request is answered once the network delivers messages again.
+8. Whenever a replica enters or rejects a view, the report has already shown the very evidence and
+   plan that it checked, under the version that the line names.
+9. No version that's shown as against the evidence is ever entered.
 
 ## Other rules that a user would notice
+- A script may have two or more liars. Nothing is promised then, and the report says so.
+- Clients are honest.
+- There are no checkpoints for now. Replicas keep all their votes, and a new view's plan starts from
+  the first position.
 - A replica that any `lie` line names is a liar for the whole run. The report leaves out its state
-  and its events, apart from the views that it announces and its first forgery of each kind.
+  and its events, apart from the views that it announces and its first forgery of each kind. So a
+  new view that a silent primary sends only to itself isn't shown, and gets no version.
 - Views and positions count from 0. Tickets and each client's requests count from 1.
 - A ticket can be reassigned while it's open. A refusal, such as for a missing ticket, is an answer
   like any other, and takes a position.

@@ -29,6 +29,28 @@ The exit code is 0 if every request was answered, 1 if some weren't, 2 for bad i
 lost, and 4 if replicas diverged or a client was fooled, which takes two liars. Everything is kept in
 memory: 100,000 requests take about 6 seconds and 1.2 GB.
 
+## Versions of a view
+
+A primary resends its new view to replicas that lack it, and a liar may send different ones. Two
+announcements of a view are different versions if their evidence or their plans differ. The report
+prints each version once, with its plan, at the tick when its primary first sends it to another
+replica, even if the network loses it. Sending it again prints nothing.
+
+Each view's versions count from 1 in the order sent, and a broadcast goes from r0 to r3. Version 1 is
+written with no number. A later one has its number in the announcement, and wherever a replica enters
+or rejects it. So a line with no number always means version 1, even after a later one was announced.
+This is from `tmp/main scenarios/two-plans.txt`:
+
+    43  r1 announces view 1, on evidence from r0, r1, r2
+          position 0: ann#1 open Backups are failing
+            prepared in view 0, as shown by r0, r1, r2
+    43  r1 announces view 1 (version 2), on evidence from r0, r1, r2
+          position 0: no-op  <- against the evidence
+            ann#1 open Backups are failing was prepared in view 0, as shown by r0, r1, r2
+    44  r0 checks the plan and enters view 1
+    44  r2 checks the plan and enters view 1
+    44  r3 rejects view 1 (version 2): its plan doesn't follow from its evidence
+
 ## Scripts
 
 A script has one step on each line, and a line that starts with `#` is a comment. The replicas are
@@ -78,6 +100,9 @@ Signatures are simulated: a message is let in only if each honest node that it n
   in an honest replica's name.
 - A request takes effect at most once on each replica (src/service.stet).
 - No ticket is lost or renamed, and a closed ticket never changes (src/tracker.stet).
+- The version that's looked up for a new view has just that evidence and plan, and never comes to mean
+  another (src/versions.stet). A plan that passes a replica's check has no position that the report
+  counts as against the evidence (src/report.stet). Printing them is only tested.
 
 ## What's only tested
 
@@ -85,7 +110,11 @@ Signatures are simulated: a message is let in only if each honest node that it n
   stories is caught, and a replica that lags catches up. Random scripts with one liar try this.
 - That the tracker's answers are the right ones, which those scripts compare with a plain model.
 - That a liar can't invent a client's request.
-- The simulated network, the lies, reading scripts and the report.
+- That the report shows each version once, when it's first sent, and that a line which enters or
+  rejects a view names the version that the replica checked. Random view changes with one or two liars
+  compare the printed lines with the traced messages.
+- The simulated network, the lies, reading scripts and the rest of the report.
 
-Each run also checks that no honest node's message is refused as forged, and compares the honest
-replicas' logs and the accepted replies at the end.
+Each run also checks that no honest node's message is refused as forged, and that each new view that
+an honest replica checks has been announced. It compares the honest replicas' logs and the accepted
+replies at the end.
