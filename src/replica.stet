@@ -8,6 +8,7 @@ import ./protocol {
   primary_of,
 }
 import ./service { Service, keeps_outcomes }
+import ./tracker { keeps_tickets }
 import ./voter { Voter, grows, was_committed }
 
 // A backup ignores proposals this far past its log, or a liar could use one distant position to
@@ -37,6 +38,9 @@ pub type Replica {
     ballot.position == position and was_committed(@voter.heard, ballot)
   }
   claim every method { keeps_its_word(old self, self) }
+  claim every method {
+    keeps_tickets(old @service.state.tracker.tickets, @service.state.tracker.tickets)
+  }
   claim every method except [receive, on_new_view] { learns_only(old @voter, @voter, none) }
 
 // Any vote or evidence that's new to the voter came in this message.

@@ -1,7 +1,7 @@
 // Runs decided entries on the tracker. A lying primary can order a request twice, so this remembers
 // what it has done.
 import ./protocol { Ballot, Entry, Request }
-import ./tracker { Outcome, Tracker }
+import ./tracker { Outcome, Tracker, is_done_as_told, is_right_answer, keeps_tickets }
 
 pub type Service {
   pub readonly log: List<Ballot>,  // What it has executed at each position.
@@ -16,6 +16,8 @@ pub fn Service.new() -> Service { Service { log: [], state: State.new() } }
 pub fn Service.execute(edit self, take ballot: Ballot) {
   claim @log == old @log + [old ballot]
   claim keeps_outcomes(old @state, @state)
+  claim keeps_tickets(old @state.tracker.tickets, @state.tracker.tickets)
+  claim is_executed(old ballot.entry, old @state, @state)
 
   @state.apply(ballot.entry)
   @log.push(ballot)
@@ -33,6 +35,18 @@ fn State.apply(edit self, entry: Entry) {
 
   if entry is :request(request) and not @outcomes.has(request) {
     @outcomes[request] = @tracker.apply(request.operation)
+  }
+}
+
+// A new request is carried out, and gets the tracker's answer. A repeat or a no-op changes nothing.
+pub spec fn is_executed(entry: Entry, was: State, now: State) -> Bool {
+  if entry is :request(request) and not was.outcomes.has(request) {
+    now.outcomes.get(request) is some(outcome)
+      and is_right_answer(was.tracker.tickets, request.operation, outcome)
+      and is_done_as_told(was.tracker.tickets, now.tracker.tickets, request.operation, outcome)
+      and every other, _ in now.outcomes { other == request or was.outcomes.has(other) }
+  } else {
+    identical(now, was)
   }
 }
 

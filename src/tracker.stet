@@ -13,15 +13,62 @@ pub type Outcome =
 pub data Ticket { title: Text, assignee: Text? = none, is_closed: Bool = false }
 
 pub type Tracker { pub readonly tickets: List<Ticket> }
+  claim every method { keeps_tickets(old @tickets, @tickets) }
 
-pub fn Tracker.new() -> Tracker { Tracker { tickets: [] } }
+// No ticket is lost or renamed, and a closed one never changes.
+pub spec fn keeps_tickets(was: [Ticket], now: [Ticket]) -> Bool {
+  now.size >= was.size and every at, ticket in was {
+    now[at].title == ticket.title and (not ticket.is_closed or now[at] == ticket)
+  }
+}
+
+// This is the answer that the operation is owed, given the tickets before it.
+pub spec fn is_right_answer(tickets: [Ticket], operation: Operation, outcome: Outcome) -> Bool {
+  match operation {
+    :open(_) => outcome is :opened(ticket) and ticket == tickets.size + 1
+    :assign(ticket, _) | :close(ticket) if ticket < 1 or ticket > tickets.size =>
+      outcome == :no_such_ticket(ticket)
+    :assign(ticket, _) | :close(ticket) if tickets[ticket - 1].is_closed =>
+      outcome == :already_closed(ticket)
+    :assign(ticket, person) => outcome == :assigned(ticket, person)
+    :close(ticket) => outcome == :closed(ticket)
+  }
+}
+
+// What the answer says was done, and nothing else. So a refusal changes nothing.
+pub spec fn is_done_as_told(
+  was: [Ticket],
+  now: [Ticket],
+  operation: Operation,
+  outcome: Outcome,
+) -> Bool {
+  match outcome {
+    :opened(_) => operation is :open(title)
+      and now == was + [Ticket { title, assignee: none, is_closed: false }]
+    :assigned(ticket, person) => touches_only(ticket, was, now)
+      and now[ticket - 1] == Ticket { ..was[ticket - 1], assignee: person }
+    :closed(ticket) => touches_only(ticket, was, now)
+      and now[ticket - 1] == Ticket { ..was[ticket - 1], is_closed: true }
+    :no_such_ticket(_) | :already_closed(_) => now == was
+  }
+}
+
+spec fn touches_only(ticket: Int, was: [Ticket], now: [Ticket]) -> Bool {
+  1 <= ticket <= was.size
+    and now.size == was.size
+    and every at, other in was { at == ticket - 1 or now[at] == other }
+}
+
+pub fn Tracker.new() -> Tracker {
+  claim result.tickets.is_empty()
+
+  Tracker { tickets: [] }
+}
 
 pub fn Tracker.apply(edit self, operation: Operation) -> Outcome {
-  // No ticket is lost or renamed, and a closed one never changes.
-  claim @tickets.size >= old @tickets.size
-  claim every at, was in old @tickets {
-    @tickets[at].title == was.title and (not was.is_closed or @tickets[at] == was)
-  }
+  claim is_right_answer(old @tickets, operation, result)
+  claim is_done_as_told(old @tickets, @tickets, operation, result)
+  claim never panics
 
   match operation {
     :open(title) => {
