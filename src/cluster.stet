@@ -125,7 +125,10 @@ fn Cluster.is_genuine(self, message: Message) -> Bool {
     :request(request) => @is_signed_request(request)
     :vote(vote) => @is_signed_vote(vote) and @is_signed_entry(vote.ballot.entry)
     :view_change(change) => @is_signed_change(change)
-    :new_view(new_view) => new_view.evidence.all(change => @is_signed_change(change))
+    :new_view(new_view) => {
+      new_view.evidence.all(change => @is_signed_change(change))
+        and new_view.plan.all(entry => @is_signed_entry(entry))
+    }
     :reply(reply) => @is_signed_reply(reply)
     :status(_) => true
   }
@@ -154,6 +157,7 @@ fn Cluster.is_signed_change(self, change: ViewChange) -> Bool {
 
 fn Cluster.is_signed_certificate(self, certificate: Certificate) -> Bool {
   certificate.voters.all(id => @is_signed_vote(backing(id, certificate.ballot)))
+    and @is_signed_entry(certificate.ballot.entry)
 }
 
 fn Cluster.is_signed_reply(self, reply: Reply) -> Bool {

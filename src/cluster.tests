@@ -49,6 +49,56 @@ test "a liar can't sign for anyone else, even inside evidence" {
   for forgery in forgeries { expect cluster.deliver(from_liar(forgery)) fails Forgery {} }
 }
 
+// Every way that r3 can carry an entry, with no replica's signature but its own.
+fn carrying(entry: Entry) -> List<Message> {
+  own = Ballot { ..ballot, entry }
+  change = ViewChange {
+    sender: :r3,
+    view: 3,
+    prepared: [Certificate { ballot: own, voters: [:r3] }],
+  }
+
+  [
+    :vote(backing(:r3, own)),
+    :vote(commitment(:r3, own)),
+    :view_change(change),
+    :new_view(NewView { view: 3, evidence: [change], plan: [] }),
+    :new_view(NewView { view: 3, evidence: [], plan: [:no_op, entry] }),
+  ]
+}
+
+test "a request needs its client's signature in a vote, a certificate or a plan" {
+  var cluster = Cluster([:r3])
+  _ = cluster.ask("ann", request.operation)
+  _ = cluster.ask("bo", :close(1))
+  invented = each(
+    Request { ..request, operation: :close(1) },
+    Request { ..request, number: 1 },
+    Request { ..request, client: "bo" },
+    Request { ..request, client: "nobody" },
+  )
+  for message in carrying(:request(invented)) {
+    expect cluster.deliver(from_liar(message)) fails Forgery {}
+  }
+
+  for message in carrying(:request(request)) + carrying(:no_op) {
+    expect cluster.deliver(from_liar(message)) succeeds
+  }
+}
+
+test "even three liars can't make a replica back an invented request through a plan" {
+  liars: List<ReplicaId> = [:r0, :r2, :r3]
+  var cluster = Cluster(liars)
+  certificate = Certificate { ballot, voters: liars }
+  evidence = liars.map(sender => ViewChange { sender, view: 3, prepared: [certificate] })
+  new_view = from_liar(:new_view(NewView { view: 3, evidence, plan: [ballot.entry] }))
+  expect cluster.deliver(new_view) fails Forgery {}
+
+  _ = cluster.ask("ann", request.operation)
+  _ = cluster.deliver(new_view)
+  expect cluster.replicas[1].voter.has_backed(Ballot { ..ballot, view: 3 })
+}
+
 test "a liar can sign anything in its own name, and pass on what others signed" {
   var cluster = Cluster([:r3])
   cluster.flood(cluster.ask("ann", request.operation).envelopes)
