@@ -30,6 +30,17 @@ pub spec fn is_given(liars: [ReplicaId], replicas: Replicas, reply: Reply) -> Bo
     or replicas[Int(reply.sender)].service.state.outcomes.get(reply.request) == reply.outcome
 }
 
+// The same for every replica's signature in a message.
+pub spec fn is_unforged(liars: [ReplicaId], replicas: Replicas, message: Message) -> Bool {
+  match message {
+    :vote(vote) => is_cast(liars, replicas, vote)
+    :view_change(change) => is_sworn(liars, replicas, change)
+    :new_view(new_view) => every change in new_view.evidence { is_sworn(liars, replicas, change) }
+    :reply(reply) => is_given(liars, replicas, reply)
+    :request(_) | :status(_) => true
+  }
+}
+
 // No replica has taken in a forgery.
 pub spec fn is_authentic(liars: [ReplicaId], replicas: Replicas) -> Bool {
   every id: ReplicaId {
@@ -53,10 +64,7 @@ pub proof fn step_stays_authentic(
   require every other: ReplicaId { other == id or identical(now[Int(other)], was[Int(other)]) }
   require keeps_its_word(was[Int(id)], now[Int(id)])
   require learns_only(was[Int(id)].voter, now[Int(id)].voter, message)
-  require if message is some(:vote(vote)) { is_cast(liars, was, vote) }
-  require if message is some(:new_view(new_view)) {
-    every change in new_view.evidence { is_sworn(liars, was, change) }
-  }
+  require if message is some(received) { is_unforged(liars, was, received) }
 
   claim is_authentic(liars, now)
   claim every reply: Reply {

@@ -1,9 +1,10 @@
 // The four replicas and their clients. Anyone may deliver any message here, in any order and as
 // often as they like. The one thing that's refused is a forged signature.
 import ./agreement {
-  Replicas, is_authentic, is_given, logs_agree, outcomes_agree, outcomes_match,
+  Replicas, is_authentic, is_given, is_unforged, logs_agree, outcomes_agree, outcomes_match,
   step_stays_authentic,
 }
+import ./authorship { Clients, invents_nothing, is_made, is_real }
 import ./client { Answer, Client }
 import ./evidence { Certificate, ViewChange }
 import ./messages { Envelope, Message, Outbox }
@@ -14,7 +15,7 @@ import ./tracker { Operation }
 pub type Cluster {
   pub readonly liars: List<ReplicaId>,  // Anything at all counts as signed by these.
   pub readonly replicas: Replicas,
-  pub readonly clients: Map<Text, Client>,
+  pub readonly clients: Clients,
   pub readonly answers: List<Answer>,
 }
   claim is_authentic(@liars, @replicas)
@@ -25,6 +26,32 @@ pub type Cluster {
     is_given(@liars, @replicas, answer.reply_from(answer.first))
       and is_given(@liars, @replicas, answer.reply_from(answer.second))
   }
+  // No replica counts a vote for an invented request, or enters a view whose plan has one.
+  claim every id: ReplicaId {
+    every vote in @replicas[Int(id)].voter.heard { is_real(@clients, vote.ballot.entry) }
+  }
+  claim every id: ReplicaId {
+    every _, mandate in @replicas[Int(id)].voter.mandates {
+      every entry in mandate.plan { is_real(@clients, entry) }
+    }
+  }
+  claim every answer in @answers { is_made(@clients, answer.request) }
+  claim every name, client in @clients { client.name == name }
+  // Only `ask` makes a request, and nothing makes a liar.
+  claim every method except [ask] {
+    every request: Request { is_made(@clients, request) == is_made(old @clients, request) }
+  }
+  claim every method { @liars == old @liars }
+
+// However many replicas lie, a request that's in a log or has taken effect was made by its client.
+pub proof fn no_request_is_invented(cluster: Cluster, id: ReplicaId, request: Request) {
+  spec service = cluster.replicas[Int(id)].service
+
+  require service.state.outcomes.has(request)
+    or any ballot in service.log { ballot.entry == :request(request) }
+
+  claim is_made(cluster.clients, request)
+}
 
 // With at most one liar, honest replicas never execute different requests at the same position.
 pub proof fn replicas_agree(
@@ -72,12 +99,23 @@ pub proof fn answers_are_true(cluster: Cluster, suspect: ReplicaId, answer: Answ
 pub type Forgery {}
 
 pub fn Cluster.new(take liars: List<ReplicaId>) -> Cluster {
+  claim result.liars == old liars and result.clients.is_empty()
+
   replicas = [Replica(:r0), Replica(:r1), Replica(:r2), Replica(:r3)]
   Cluster { liars, replicas, clients: Map(), answers: [] }
 }
 
 // Has a client make a request. It goes out now, unless that client is waiting on an earlier one.
 pub fn Cluster.ask(edit self, name: Str, take operation: Operation) -> Outbox {
+  spec number = old @clients.get(name)?.requests.size else 0
+  claim every request: Request {
+    is_made(@clients, request)
+      == (is_made(old @clients, request)
+        or (request.client == name
+          and request.number == number
+          and request.operation == old operation))
+  }
+
   edit asker = @clients.get_or_insert(name, Client(name))
   was_idle = asker.waiting_on() is none
   asker.ask(operation)
@@ -99,6 +137,12 @@ pub fn Cluster.tick(edit self, id: ReplicaId) -> Outbox {
 }
 
 pub fn Cluster.deliver(edit self, envelope: Envelope) -> Outbox {
+  // A message is refused just when a signature in it is forged, and then it changes nothing.
+  claim succeeds
+    == (is_unforged(old @liars, old @replicas, envelope.message)
+      and invents_nothing(old @clients, envelope.message))
+  claim if fails { identical(self, old self) }
+
   if not @is_genuine(envelope.message) { fail Forgery {} }
 
   var out = Outbox { owner: envelope.to }

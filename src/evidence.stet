@@ -20,6 +20,10 @@ pub type Mandate {
   claim is_enough(@view, @evidence)
   claim follows(@plan, ballots_in(@evidence))
 
+pub spec fn Mandate.is_from(self, new_view: NewView) -> Bool {
+  @view == new_view.view and @evidence == new_view.evidence and @plan == new_view.plan
+}
+
 pub table Flaw     | reason: Str {
   too_few_replicas | "its evidence doesn't come from three replicas"
   bad_evidence     | "its evidence isn't valid for this view"
@@ -104,9 +108,7 @@ pub fn plan_from(evidence: [ViewChange]) -> List<Entry> {
 // Each replica works the plan out again for itself, and takes nothing on the primary's word.
 pub fn NewView.verify(self) -> Mandate {
   claim succeeds == (is_enough(@view, @evidence) and @plan == plan_from(@evidence))
-  claim if succeeds {
-    result.view == @view and result.evidence == @evidence and result.plan == @plan
-  }
+  claim if succeeds { result.is_from(self) }
 
   if not is_quorum(@evidence.map(change => change.sender)) { fail Flaw.too_few_replicas }
   if not @evidence.all(change => change.view == @view and change.is_well_formed()) {

@@ -48,7 +48,7 @@ pub spec fn learns_only(was: Voter, now: Voter, message: Message?) -> Bool {
   (every vote in now.heard { was.heard.has(vote) or message == :vote(vote) })
     and every view, mandate in now.mandates {
       was.mandates.get(view) == mandate
-        or (message is some(:new_view(new_view)) and new_view.evidence == mandate.evidence)
+        or (message is some(:new_view(new_view)) and mandate.is_from(new_view))
     }
 }
 

@@ -8,6 +8,9 @@ pub type Service {
   pub readonly state: State,
 }
   claim replay(@log) is some(replayed) and identical(replayed, @state)
+  claim every request, _ in @state.outcomes {
+    any ballot in @log { ballot.entry == :request(request) }
+  }
 
 pub data State { tracker: Tracker, outcomes: Map<Request, Outcome> }
 

@@ -50,9 +50,21 @@ pub type Simulation {
   pub readonly forgeries: Map<(ReplicaId, Kind), Int> = Map(),
   adversary: Adversary = Adversary(),
 }
+  claim every method { @cluster.liars == old @cluster.liars }
 
 // Takes each step, and then lets the cluster settle.
 pub fn play(steps: [Step], settings: Settings = Settings {}) -> Simulation {
+  // The script alone says what clients ask for, and who lies.
+  claim before Cluster.ask(_, client, operation) {
+    any step in steps {
+      step is :ask(name, asked) and name == client and asked == operation
+    }
+  }
+
+  claim every id: ReplicaId {
+    result.cluster.liars.has(id) == any step in steps { step is :lie(tactic) and tactic.liar == id }
+  }
+
   liars = ReplicaId.all.filter(id => steps.any(step => step is :lie(tactic) and tactic.liar == id))
   var simulation = Simulation { settings, cluster: Cluster(liars), network: Network(settings.seed) }
   for step in steps { simulation.perform(step) }
