@@ -1,8 +1,8 @@
 // Why four replicas agree, as long as no signature is forged. Nothing here is compiled.
-import ./evidence { Mandate, ViewChange, ballots_in }
+import ./evidence { Mandate, NewView, ViewChange, ballots_in, has_no_ties, is_enough }
 import ./messages { Message }
 import ./protocol {
-  Ballot, Position, ReplicaId, Reply, Request, Vote, backing, commitment, holds_for_three,
+  Ballot, Position, ReplicaId, Reply, Request, View, Vote, backing, commitment, holds_for_three,
 }
 import ./replica { Replica, keeps_its_word, learns_only }
 import ./service { longer_log_keeps_outcomes }
@@ -144,12 +144,32 @@ proof fn evidence_covers(
 proof fn evidence_is_prepared(
   liars: [ReplicaId],
   replicas: Replicas,
-  mandate: Mandate,
+  view: View,
+  evidence: [ViewChange],
   ballot: Ballot,
 ) {
-  require every change in mandate.evidence { is_sworn(liars, replicas, change) }
-  require ballots_in(mandate.evidence).has(ballot)
-  claim ballot.view < mandate.view and is_prepared(liars, replicas, ballot)
+  require is_enough(view, evidence), every change in evidence { is_sworn(liars, replicas, change) }
+  require ballots_in(evidence).has(ballot)
+  claim ballot.view < view and is_prepared(liars, replicas, ballot)
+}
+
+// So one liar can't put a tie in the evidence.
+pub proof fn evidence_has_no_ties(liars: [ReplicaId], replicas: Replicas, new_view: NewView) {
+  require is_authentic(liars, replicas), is_unforged(liars, replicas, :new_view(new_view))
+  claim if liars.size <= 1 and new_view.is_valid() { has_no_ties(ballots_in(new_view.evidence)) }
+
+  if liars.size <= 1 and new_view.is_valid() {
+    prepared = ballots_in(new_view.evidence)
+    prove every a in prepared {
+      every b in prepared {
+        if a.view == b.view and a.position == b.position { a.entry == b.entry }
+      }
+    } by {
+      evidence_is_prepared(liars, replicas, new_view.view, new_view.evidence, a)
+      evidence_is_prepared(liars, replicas, new_view.view, new_view.evidence, b)
+      one_story_per_view(liars, replicas, liars.first() else :r0, a, b)
+    }
+  }
 }
 
 // Across views, by induction: once an entry is chosen, nothing else is ever prepared there.
@@ -180,7 +200,7 @@ proof fn chosen_stays(
             ballot.entry == chosen.entry
           }
         } by {
-          evidence_is_prepared(liars, replicas, mandate, ballot)
+          evidence_is_prepared(liars, replicas, mandate.view, mandate.evidence, ballot)
           chosen_stays(liars, replicas, suspect, chosen, ballot)
         }
       }

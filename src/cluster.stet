@@ -1,14 +1,14 @@
 // The four replicas and their clients. Anyone may deliver any message here, in any order and as
 // often as they like. The one thing that's refused is a forged signature.
 import ./agreement {
-  Replicas, is_authentic, is_given, is_unforged, logs_agree, outcomes_agree, outcomes_match,
-  step_stays_authentic,
+  Replicas, evidence_has_no_ties, is_authentic, is_given, is_unforged, logs_agree, outcomes_agree,
+  outcomes_match, step_stays_authentic,
 }
 import ./authorship { Clients, invents_nothing, is_made, is_real }
 import ./client { Answer, Client }
 import ./evidence { Certificate, ViewChange }
 import ./messages { Envelope, Message, Outbox }
-import ./protocol { Entry, Position, ReplicaId, Reply, Request, Vote, backing }
+import ./protocol { Entry, Position, ReplicaId, Reply, Request, Vote, backing, primary_of }
 import ./replica { Replica }
 import ./tracker { Operation }
 
@@ -143,7 +143,21 @@ pub fn Cluster.deliver(edit self, envelope: Envelope) -> Outbox {
       and invents_nothing(old @clients, envelope.message))
   claim if fails { identical(self, old self) }
 
+  // With at most one liar, a replica enters a valid new view from its primary, and backs its plan.
+  claim if succeeds
+      and @liars.size <= 1
+      and envelope is Envelope { from, to: :replica(id), message: :new_view(new_view) }
+      and from == :replica(primary_of(new_view.view))
+      and new_view.is_valid()
+      and (old @replicas)[Int(id)].voter.is_open_to(new_view.view) {
+    @replicas[Int(id)].voter.is_in(new_view)
+      and @replicas[Int(id)].voter.backs_plan(new_view.view, new_view.plan)
+  }
+
   if not @is_genuine(envelope.message) { fail Forgery {} }
+  proof {
+    if envelope.message is :new_view(new_view) { evidence_has_no_ties(@liars, @replicas, new_view) }
+  }
 
   var out = Outbox { owner: envelope.to }
   match envelope.to {

@@ -30,6 +30,10 @@ pub table Flaw     | reason: Str {
   wrong_plan       | "its plan doesn't follow from its evidence"
 }
 
+pub spec fn NewView.is_valid(self) -> Bool {
+  is_enough(@view, @evidence) and follows(@plan, ballots_in(@evidence))
+}
+
 // Three replicas have left for this view, and all that they brought is well formed.
 pub spec fn is_enough(view: View, evidence: [ViewChange]) -> Bool {
   holds_for_three(id => any change in evidence { change.sender == id })
@@ -63,6 +67,21 @@ pub spec fn follows(plan: [Entry], prepared: [Ballot]) -> Bool {
 pub spec fn is_latest(ballot: Ballot, position: Position, prepared: [Ballot]) -> Bool {
   ballot.position == position
     and every other in prepared { other.position != position or other.view <= ballot.view }
+}
+
+// A tie is two entries that were prepared at one position in one view. It takes two liars, and then
+// more than one plan may follow.
+pub spec fn has_no_ties(prepared: [Ballot]) -> Bool {
+  every a in prepared {
+    every b in prepared {
+      a.view != b.view or a.position != b.position or a.entry == b.entry
+    }
+  }
+}
+
+proof fn one_plan_follows(first: [Entry], second: [Entry], prepared: [Ballot]) {
+  require has_no_ties(prepared), follows(first, prepared), follows(second, prepared)
+  claim first == second
 }
 
 pub fn ViewChange.is_well_formed(self) -> Bool {
@@ -109,6 +128,9 @@ pub fn plan_from(evidence: [ViewChange]) -> List<Entry> {
 pub fn NewView.verify(self) -> Mandate {
   claim succeeds == (is_enough(@view, @evidence) and @plan == plan_from(@evidence))
   claim if succeeds { result.is_from(self) }
+  claim if @is_valid() and has_no_ties(ballots_in(@evidence)) { succeeds } by {
+    one_plan_follows(@plan, plan_from(@evidence), ballots_in(@evidence))
+  }
 
   if not is_quorum(@evidence.map(change => change.sender)) { fail Flaw.too_few_replicas }
   if not @evidence.all(change => change.view == @view and change.is_well_formed()) {

@@ -1,7 +1,7 @@
 // One replica: it orders requests by three rounds of messages, and executes them in that order.
 part replica_views, replica_resending
 
-import ./evidence { NewView, ViewChange, plan_from }
+import ./evidence { NewView, ViewChange, ballots_in, has_no_ties, plan_from }
 import ./messages { Address, Cause, Message, Outbox, Status }
 import ./protocol {
   Ballot, Entry, Position, ReplicaId, Reply, Request, View, Vote, backing, commitment, is_quorum,
@@ -64,6 +64,13 @@ pub fn Replica.new(id: ReplicaId) -> Replica { Replica { voter: Voter(id), servi
 // The caller has checked the message's signatures.
 pub fn Replica.receive(edit self, from: Address, message: Message, edit out: Outbox) {
   claim learns_only(old @voter, @voter, message)
+  claim if message is :new_view(new_view)
+      and from == :replica(primary_of(new_view.view))
+      and (old @voter).is_open_to(new_view.view)
+      and new_view.is_valid()
+      and has_no_ties(ballots_in(new_view.evidence)) {
+    @voter.is_in(new_view) and @voter.backs_plan(new_view.view, new_view.plan)
+  }
 
   match message {
     :request(request) => @on_request(request, edit out)

@@ -62,6 +62,14 @@ fn Replica.announce_if_ready(edit self, edit out: Outbox) {
 
 fn Replica.on_new_view(edit self, new_view: NewView, edit out: Outbox) {
   claim learns_only(old @voter, @voter, :new_view(new_view))
+  claim if (old @voter).is_open_to(new_view.view)
+      and new_view.is_valid()
+      and has_no_ties(ballots_in(new_view.evidence)) {
+    @voter.is_in(new_view) and @voter.backs_plan(new_view.view, new_view.plan)
+  }
+
+  // An invalid new view can't unseat a working primary.
+  claim if (old @voter).is_active() and not new_view.is_valid() { identical(self, old self) }
 
   view = new_view.view
   if not @voter.may_enter(view) { return }
@@ -82,11 +90,19 @@ fn Replica.on_new_view(edit self, new_view: NewView, edit out: Outbox) {
 }
 
 fn Replica.start_view(edit self, plan: [Entry], edit out: Outbox) {
+  proved require @voter.mandates.get(@voter.view) is some(mandate) and mandate.plan == plan
+  claim @voter.view == old @voter.view and identical(@voter.mandates, old @voter.mandates)
+  claim @voter.backs_plan(@voter.view, plan)
+
   view = @voter.view
   (@ticks_stalled, @ticks_waited) = (0, 0)
 
   // It votes again even on what it has executed, since the others may need that vote.
-  for position, entry in plan { @back(Ballot { view, position, entry }, edit out) }
+  for position, entry in plan {
+    invariant @voter.backs_plan(view, plan[..position])
+
+    @back(Ballot { view, position, entry }, edit out)
+  }
 
   // Proposals may have overtaken the new view on their way here.
   for position in plan.size..plan.size + window {

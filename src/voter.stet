@@ -1,6 +1,6 @@
 // The part of a replica that signs votes and view changes. It refuses to sign anything that the
 // protocol forbids, so safety doesn't depend on the timers and queues around it.
-import ./evidence { Certificate, Mandate, ViewChange }
+import ./evidence { Certificate, Mandate, NewView, ViewChange }
 import ./protocol {
   Ballot, Entry, Position, ReplicaId, View, Vote, backing, commitment, holds_for_three, is_quorum,
 }
@@ -61,6 +61,20 @@ pub spec fn grows(was: Voter, now: Voter) -> Bool {
     and (every slot, entry in was.backed { now.backed.get(slot) == entry })
     and (every ballot in was.committed { now.committed.has(ballot) })
     and every view, change in was.view_changes { now.view_changes.get(view) == change }
+}
+
+// It has left for this view and is waiting to enter it, or hasn't got that far yet.
+pub spec fn Voter.is_open_to(self, view: View) -> Bool {
+  view > @view or (view == @view and view > 0 and not @mandates.has(view))
+}
+
+// It's in this view, on just this evidence and plan.
+pub spec fn Voter.is_in(self, new_view: NewView) -> Bool {
+  @view == new_view.view and @mandates.get(@view) is some(mandate) and mandate.is_from(new_view)
+}
+
+pub spec fn Voter.backs_plan(self, view: View, plan: [Entry]) -> Bool {
+  every position, entry in plan { @backed.get((view, position)) == entry }
 }
 
 pub fn Voter.new(id: ReplicaId) -> Voter {
