@@ -37,6 +37,7 @@ pub type Replica {
   claim every position, ballot in @decided {
     ballot.position == position and was_committed(@voter.heard, ballot)
   }
+  claim every id, change in @departures { change.sender == id and change.is_well_formed() }
   claim every method { keeps_its_word(old self, self) }
   claim every method {
     keeps_tickets(old @service.state.tracker.tickets, @service.state.tracker.tickets)
@@ -70,6 +71,11 @@ pub fn Replica.receive(edit self, from: Address, message: Message, edit out: Out
       and new_view.is_valid()
       and has_no_ties(ballots_in(new_view.evidence)) {
     @voter.is_in(new_view) and @voter.backs_plan(new_view.view, new_view.plan)
+  }
+
+  // Every new view that it announces or resends is valid.
+  claim before Outbox.send(_, _, sent) {
+    if sent is :new_view(new_view) { new_view.is_valid() }
   }
 
   match message {

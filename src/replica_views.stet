@@ -55,7 +55,13 @@ fn Replica.announce_if_ready(edit self, edit out: Outbox) {
   if not is_quorum(senders) { return }
 
   evidence = senders.filter_map(id => @departures.get(id))
+  prove every change in evidence { change.view == view and change.is_well_formed() }
+  prove every id in senders {
+    any change in evidence { change.sender == id }
+  }
+
   new_view = NewView { view, plan: plan_from(evidence), evidence }
+  prove new_view.is_valid()
   @announced = view
   out.broadcast(:new_view(new_view))
 }
@@ -70,6 +76,23 @@ fn Replica.on_new_view(edit self, new_view: NewView, edit out: Outbox) {
 
   // An invalid new view can't unseat a working primary.
   claim if (old @voter).is_active() and not new_view.is_valid() { identical(self, old self) }
+
+  // It reports the very new view that it checked, and what it really did with that.
+  claim (old out.events).is_prefix_of(out.events)
+  claim every event in out.events[old out.events.size..] {
+    match event {
+      :entered(checked) =>
+        checked == new_view and new_view.verify() succeeds and @voter.is_in(new_view)
+      :rejected(checked, _) => checked == new_view
+        and not (new_view.verify() succeeds)
+        and not @voter.mandates.has(new_view.view)
+      else => true
+    }
+  }
+
+  claim if @voter.mandates.has(new_view.view) and not (old @voter.mandates).has(new_view.view) {
+    out.events.last() == :entered(new_view)
+  }
 
   view = new_view.view
   if not @voter.may_enter(view) { return }
@@ -93,6 +116,7 @@ fn Replica.start_view(edit self, plan: [Entry], edit out: Outbox) {
   proved require @voter.mandates.get(@voter.view) is some(mandate) and mandate.plan == plan
   claim @voter.view == old @voter.view and identical(@voter.mandates, old @voter.mandates)
   claim @voter.backs_plan(@voter.view, plan)
+  claim out.events == old out.events
 
   view = @voter.view
   (@ticks_stalled, @ticks_waited) = (0, 0)

@@ -26,7 +26,9 @@ pub type Voter {
   claim every ballot in @committed {
     @prepared.get(ballot.position) is some(certificate) and covers(certificate, ballot)
   }
-  claim every _, certificate in @prepared { certificate.ballot.view <= @view }
+  claim every _, certificate in @prepared {
+    certificate.ballot.view <= @view and is_quorum(certificate.voters)
+  }
   // A view change accounts for every commitment in an earlier view, and none is made afterward.
   claim every view, _ in @view_changes { view <= @view }
   claim every view, change in @view_changes {
@@ -130,6 +132,12 @@ pub fn Voter.is_decided(self, ballot: Ballot) -> Bool {
 
 // Stops voting in every view before this one.
 pub fn Voter.leave_for(edit self, view: View) -> ViewChange? {
+  // The others would ignore a view change that wasn't well formed.
+  claim (result is not none) == (view > old @view)
+  claim if result is some(change) {
+    change.sender == @id and change.view == view and change.is_well_formed()
+  }
+
   if view <= @view { return none }
 
   change = ViewChange { sender: @id, view, prepared: @prepared.values() }
