@@ -1,13 +1,90 @@
 // Looks over a finished run for harm, which shows what more than one liar can do.
+import ./authorship { is_made }
 import ./client { Answer }
+import ./cluster { Cluster, answers_are_true, is_answered, replicas_agree }
 import ./protocol { Position, ReplicaId, Request }
 import ./simulation { Simulation }
+import ./tracker { Outcome }
 
 pub data Divergence { position: Position, first: ReplicaId, second: ReplicaId }
 
 pub data Audit { divergence: Divergence?, false_answers: List<Answer>, unanswered: List<Request> }
 
+// Both replicas are honest, and they executed different entries at this position.
+pub spec fn differ(cluster: Cluster, a: ReplicaId, b: ReplicaId, position: Position) -> Bool {
+  first = cluster.replicas[Int(a)].service.log
+  second = cluster.replicas[Int(b)].service.log
+  not cluster.liars.has(a)
+    and not cluster.liars.has(b)
+    and position < first.size
+    and position < second.size
+    and first[position].entry != second[position].entry
+}
+
+// No honest replica has this outcome for the request, or one has another.
+pub spec fn is_false(cluster: Cluster, answer: Answer) -> Bool {
+  (every id: ReplicaId {
+    honest_outcome(cluster, id, answer.request) != answer.outcome
+  })
+    or any id: ReplicaId {
+      honest_outcome(cluster, id, answer.request) is some(other) and other != answer.outcome
+    }
+}
+
+spec fn honest_outcome(cluster: Cluster, id: ReplicaId, request: Request) -> Outcome? {
+  if cluster.liars.has(id) { return none }
+  cluster.replicas[Int(id)].service.state.outcomes.get(request)
+}
+
+pub spec fn is_unharmed(cluster: Cluster) -> Bool {
+  (every a: ReplicaId, b: ReplicaId, position: Position { not differ(cluster, a, b, position) })
+    and every answer in cluster.answers { not is_false(cluster, answer) }
+}
+
+pub proof fn harm_takes_two_liars(cluster: Cluster) {
+  require cluster.liars.size <= 1
+  claim is_unharmed(cluster)
+
+  suspect = cluster.liars.first() else ReplicaId.r0
+  prove every a: ReplicaId, b: ReplicaId, position: Position {
+    not differ(cluster, a, b, position)
+  } by {
+    if differ(cluster, a, b, position) { replicas_agree(cluster, suspect, a, b, position) }
+  }
+
+  prove every answer in cluster.answers { not is_false(cluster, answer) } by {
+    answers_are_true(cluster, suspect, answer)
+  }
+}
+
 pub fn Audit.of(run: Simulation) -> Audit {
+  claim result.is_safe() == is_unharmed(run.cluster)
+
+  // The divergence that it names is real, and there's none before it.
+  claim if result.divergence is some(found) {
+    differ(run.cluster, found.first, found.second, found.position)
+  }
+
+  claim every a: ReplicaId, b: ReplicaId, position: Position {
+    if differ(run.cluster, a, b, position) {
+      result.divergence is some(found) and found.position <= position
+    }
+  }
+
+  // It lists every false answer and every unanswered request, and no others.
+  claim every answer in run.cluster.answers {
+    if is_false(run.cluster, answer) { result.false_answers.has(answer) }
+  }
+
+  claim every answer in result.false_answers {
+    run.cluster.answers.has(answer) and is_false(run.cluster, answer)
+  }
+
+  claim every request: Request {
+    result.unanswered.has(request)
+      == (is_made(run.cluster.clients, request) and not is_answered(run.cluster.answers, request))
+  }
+
   Audit {
     divergence: earliest_divergence(run),
     false_answers: run.cluster.answers.filter(answer => not is_true(run, answer)),
@@ -19,6 +96,14 @@ pub fn Audit.of(run: Simulation) -> Audit {
 pub fn Audit.is_safe(self) -> Bool { @divergence is none and @false_answers.is_empty() }
 
 fn earliest_divergence(run: Simulation) -> Divergence? {
+  claim if result is some(found) {
+    differ(run.cluster, found.first, found.second, found.position)
+  }
+
+  claim every a: ReplicaId, b: ReplicaId, position: Position {
+    if differ(run.cluster, a, b, position) { result is some(found) and found.position <= position }
+  }
+
   honest = run.honest_ids()
   longest = try honest.max_by(id => run.replica(id).service.log.size)
   for position, ballot in run.replica(longest).service.log {
@@ -34,7 +119,20 @@ fn earliest_divergence(run: Simulation) -> Divergence? {
 
 // Some honest replica has this outcome for the request, and none has another.
 fn is_true(run: Simulation, answer: Answer) -> Bool {
+  claim result == not is_false(run.cluster, answer)
+
   outcomes =
     run.honest_ids().filter_map(id => run.replica(id).service.state.outcomes.get(answer.request))
+  prove every id: ReplicaId {
+    if honest_outcome(run.cluster, id, answer.request) is some(outcome) {
+      run.honest_ids().has(id) and outcomes.has(outcome)
+    }
+  }
+
+  prove every outcome in outcomes {
+    any id: ReplicaId { honest_outcome(run.cluster, id, answer.request) == outcome }
+  }
+
+  prove outcomes.is_empty() or outcomes.has(outcomes[0])
   not outcomes.is_empty() and outcomes.all(outcome => outcome == answer.outcome)
 }

@@ -21,6 +21,7 @@ pub type Client {
   pub readonly answered: Size,
   pub readonly replies: List<Reply>,  // The replies to the request that it's waiting on.
 }
+  claim @answered <= @requests.size
   claim every number, request in @requests { request.client == @name and request.number == number }
 
 pub fn Client.new(name: Str) -> Client {

@@ -35,13 +35,24 @@ pub type Cluster {
       every entry in mandate.plan { is_real(@clients, entry) }
     }
   }
-  claim every answer in @answers { is_made(@clients, answer.request) }
   claim every name, client in @clients { client.name == name }
+  // The answers are to just those requests that their clients count as answered.
+  claim every answer in @answers {
+    is_made(@clients, answer.request)
+      and answer.request.number < @clients[answer.request.client].answered
+  }
+  claim every _, client in @clients {
+    every number in 0..client.answered { is_answered(@answers, client.requests[number]) }
+  }
   // Only `ask` makes a request, and nothing makes a liar.
   claim every method except [ask] {
     every request: Request { is_made(@clients, request) == is_made(old @clients, request) }
   }
   claim every method { @liars == old @liars }
+
+pub spec fn is_answered(answers: [Answer], request: Request) -> Bool {
+  any answer in answers { answer.request == request }
+}
 
 // However many replicas lie, a request that's in a log or has taken effect was made by its client.
 pub proof fn no_request_is_invented(cluster: Cluster, id: ReplicaId, request: Request) {

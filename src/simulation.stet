@@ -73,6 +73,8 @@ pub fn play(steps: [Step], settings: Settings = Settings {}) -> Simulation {
 }
 
 pub fn Simulation.honest_ids(self) -> List<ReplicaId> {
+  claim every id: ReplicaId { result.has(id) == not @cluster.liars.has(id) }
+
   ReplicaId.all.filter(id => not @cluster.liars.has(id))
 }
 
