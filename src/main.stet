@@ -2,10 +2,13 @@
 import cli
 import io
 import system
-import ./audit { Audit }
+import ./audit { Audit, is_unharmed }
+import ./authorship { is_made }
+import ./cluster { Cluster, is_answered }
 import ./report
 import ./script
 import ./simulation { Settings }
+import ./protocol { Request }
 
 // Plays a script of requests, lies and network faults on four PBFT replicas of a ticket tracker.
 data Options {
@@ -25,7 +28,26 @@ table Exit    | code: u8 {
   harm_done   | 4
 }
 
+// The codes are written out, so that a slip in the table above can't change them here too.
+spec fn code_owed(cluster: Cluster) -> u8 {
+  if not is_unharmed(cluster) { return 4 }
+  is_served = every request: Request {
+    if is_made(cluster.clients, request) { is_answered(cluster.answers, request) }
+  }
+
+  if is_served { 0 } else { 1 }
+}
+
 fn main() -> u8 {
+  // Unless the report was lost, the exit code says how the run really ended.
+  claim every simulation.play returned run { result == 3 or result == code_owed(run.cluster) }
+  claim (result == 2) == (simulation.play never called)
+  claim (result == 3) == (io.with_stdout failed _)
+
+  // The report's verdict comes from a true audit, and all of the report is printed.
+  claim before report.render(run, findings) { findings.is_safe() == is_unharmed(run.cluster) }
+  claim every report.render returned rendered { result == 3 or io.printed() == rendered.bytes }
+
   options = cli.read<Options>("pbft") catch e { return cli.report(e) }
   bytes = io.reader_or_stdin(options.script?.path()).read_all() catch e {
     return stop(:bad_input, "{e}")
@@ -39,6 +61,12 @@ fn main() -> u8 {
   settings = Settings { seed: options.seed, patience: options.patience, is_traced: options.trace }
   run = simulation.play(steps, settings)
   findings = Audit.of(run)
+  prove if findings.unanswered.first() is some(request) {
+    findings.unanswered.has(request)
+      and is_made(run.cluster.clients, request)
+      and not is_answered(run.cluster.answers, request)
+  }
+
   io.with_stdout(print => print(report.render(run, findings))) catch e {
     return stop(:lost_output, "the report is incomplete: {e}")
   }

@@ -8,7 +8,11 @@ import ./simulation { Happening, Simulation }
 import ./tracker { Operation, Outcome }
 import ./versions { Version, Versions }
 
+const all_clear = "The honest replicas agree, and every accepted reply is true."
+
 pub fn render(run: Simulation, audit: Audit) -> Text {
+  claim result.ends_with(verdict(run, audit).join("\n") + "\n")
+
   sections = [timeline(run), replicas(run), state(run), verdict(run, audit)]
   sections.filter(lines => not lines.is_empty()).map(lines => lines.join("\n") + "\n").join("\n")
 }
@@ -141,6 +145,8 @@ fn state(run: Simulation) -> List<Text> {
 }
 
 fn verdict(run: Simulation, audit: Audit) -> List<Text> {
+  claim (result.last() == all_clear) == audit.is_safe()
+
   forged = run.forgeries.values().sum()
   var lines: List<Text> = [
     "{run.now.with_noun("tick", "ticks")}, {run.network.sent.with_noun("message", "messages")}"
@@ -157,16 +163,21 @@ fn verdict(run: Simulation, audit: Audit) -> List<Text> {
     }
   }
 
-  for answer in audit.false_answers {
+  for at, answer in audit.false_answers {
+    invariant if at > 0 or audit.divergence is not none { lines.last() != all_clear }
+
     lines.push(
       "FOOLED: \"{outcome_text(answer.outcome)}\" was accepted for {request_text(answer.request)}"
     )
   }
 
-  for request in audit.unanswered { lines.push("UNANSWERED: {request_text(request)}") }
-  if audit.is_safe() {
-    lines.push("The honest replicas agree, and every accepted reply is true.")
+  for request in audit.unanswered {
+    invariant audit.is_safe() or lines.last() != all_clear
+
+    lines.push("UNANSWERED: {request_text(request)}")
   }
+
+  if audit.is_safe() { lines.push(all_clear) }
 
   lines
 }
