@@ -154,6 +154,37 @@ test "a bad plan unseats its own primary, and no other" {
   expect backup.feed([second_view([:no_op])]) == [:view_change(leaving(:r1, 3))]
 }
 
+test "two stories about a later view don't unseat a working primary" {
+  var backup = Replica(:r1)
+  stories = List.filled_by(2, number => Message.vote(backing(:r2, ballot_for(number, 0, view: 2))))
+  expect backup.feed(stories) == [] and backup.voter.view == 0
+}
+
+test "a new primary gets a whole timeout, however long its view took to arrive" {
+  var backup = Replica(:r1)
+  _ = backup.feed([
+    :request(opening(0)),
+    :view_change(leaving(:r0, 2)),
+    :view_change(leaving(:r3, 2)),
+  ])
+  expect backup.view_after(3 * base_timeout - 1) == 2
+  _ = backup.feed([second_view([])])
+  expect backup.view_after(3 * base_timeout - 1) == 2 and backup.view_after(1) == 3
+}
+
+test "the window starts where the plan ends, for a proposal that's early or on time" {
+  prepared = ballot_for(0, 99)
+  evidence = [ReplicaId.r0, :r2, :r3].map(id => leaving(id, 2, [prepared]))
+  plan = List.filled(99, Entry.no_op) + [prepared.entry]
+  (inside, outside) = (ballot_for(1, 163, view: 2), ballot_for(2, 164, view: 2))
+  var messages: List<Message> = [:vote(backing(:r2, inside)), :vote(backing(:r2, outside))]
+  messages.insert(each(0, 2), :new_view(NewView { view: 2, evidence, plan }))
+
+  var backup = Replica(:r1)
+  _ = backup.feed(messages)
+  expect backup.voter.has_backed(inside) and not backup.voter.has_backed(outside)
+}
+
 fn status_at(executed: Size) -> Message {
   :status(Status { executed, lowest_open_view: 1, your_departure: 0 })
 }
