@@ -1,5 +1,7 @@
-import ./evidence { NewView }
-import ./protocol { Ballot, commitment }
+import random
+import ./evidence { NewView, plan_from }
+import ./messages { Status }
+import ./protocol { Ballot, Phase, commitment }
 
 const request = Request { client: "ann", number: 0, operation: :open("Slow search") }
 const ballot = Ballot { view: 0, position: 0, entry: :request(request) }
@@ -113,4 +115,90 @@ test "a liar can sign anything in its own name, and pass on what others signed" 
     :reply(Reply { sender: :r3, request, outcome: :opened(7) }),
   ]
   for lie in lies { expect cluster.deliver(from_liar(lie)) succeeds }
+}
+
+// A liar that runs no honest code. It makes messages up, from what it has overheard and from
+// nothing, and it also chooses which message arrives next.
+data Siege {
+  liar: ReplicaId,
+  cluster: Cluster,
+  rng: random.Rng,
+  in_flight: List<Envelope> = [],
+  ballots: List<Ballot> = [ballot],
+  changes: List<ViewChange> = [],
+}
+
+fn Siege.number_near(edit self, number: Size) -> Size {
+  match @rng.below(10) {
+    0 => 1 << 56
+    1 => @rng.below(130)
+    2 | 3 => @rng.below(5)
+    else => number
+  }
+}
+
+fn Siege.made_up(edit self, victim: ReplicaId) -> Message {
+  view = @number_near(@cluster.replicas[Int(victim)].voter.view)
+  heard = @ballots[@rng.below(@ballots.size)]
+  entry: Entry = if @rng.chance(0.2) { :no_op } else { @ballots[@rng.below(@ballots.size)].entry }
+  other = Ballot { view, position: @number_near(heard.position), entry }
+  told = if @rng.chance(0.5) { heard } else { other }
+  certificate = Certificate { ballot: told, voters: @rng.sample(ReplicaId.all, @rng.between(1, 3)) }
+  own = ViewChange { sender: @liar, view, prepared: List.filled(@rng.below(2), certificate) }
+  match @rng.below(8) {
+    0 => :view_change(own)
+    1 => {
+      evidence = (@changes + [own]).filter(
+        change => change.view == view
+          and @cluster.is_signed_change(change)
+          and change.is_well_formed()
+      )
+      :new_view(NewView { view, plan: plan_from(evidence), evidence })
+    }
+    2 => :status(Status { executed: other.position, lowest_open_view: view, your_departure: view })
+    else => :vote(Vote { sender: @liar, phase: Phase.all[@rng.below(3)], ballot: told })
+  }
+}
+
+// This fails if an honest node's message is refused.
+fn Siege.deliver(edit self, envelope: Envelope) {
+  if envelope.to != :replica(@liar) {
+    return @in_flight.append(@cluster.deliver(envelope).envelopes)
+  }
+
+  if envelope.message is :vote(vote) { @ballots.push_unique(vote.ballot) }
+  if envelope.message is :view_change(change) { @changes.push_unique(change) }
+}
+
+fn Siege.pass_tick(edit self, loss: F64) {
+  for id in ReplicaId.all {
+    if id == @liar { continue }
+    @in_flight.append(@cluster.tick(id).envelopes)
+    lie = Envelope { from: :replica(@liar), to: :replica(id), message: @made_up(id) }
+    out = @cluster.deliver(lie) catch _ { continue }
+    @in_flight.append(out.envelopes)
+  }
+
+  @in_flight.append(@cluster.clients.values().flat_map(client => sending(client).envelopes))
+  while not @in_flight.is_empty() {
+    envelope = @in_flight.swap_remove(@rng.below(@in_flight.size))
+
+    // As on the simulated network, what a replica sends to itself is never lost.
+    if envelope.from == envelope.to or not @rng.chance(loss) { @deliver(envelope) }
+  }
+}
+
+test "a liar that makes up its own messages can't crash or stall the others" (
+  seed: u64,
+  liar: ReplicaId,
+) {
+  set_time_limit(120s)
+  var siege = Siege { liar, cluster: Cluster([liar]), rng: random.new(seed) }
+  for name in ["ann", "bo", "ann", "bo"] { _ = siege.cluster.ask(name, request.operation) }
+  for tick in 0..3000 {
+    if siege.cluster.answers.size == 4 { break }
+    siege.pass_tick(loss: if tick < 300 { 0.7 } else { 0.0 })
+  }
+
+  expect siege.cluster.answers.size == 4
 }
