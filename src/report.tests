@@ -1,6 +1,7 @@
 // These tests read the printed timeline back, and hold it against the messages that really went.
 import random
 import ./adversary { Lie, Tactic }
+import ./evidence { Certificate, ViewChange }
 import ./network { Delay, Filter }
 import ./simulation { Settings, Step, play }
 
@@ -140,4 +141,41 @@ test "each version is shown once, when it's first sent, and numbered in that ord
 
 fn by_primary(announcements: [Paragraph], id: ReplicaId, before: Int) -> List<Paragraph> {
   announcements.filter(each => each.headline.starts_with(id.name) and each.tick < before)
+}
+
+// The tests above take a plan's lines from `rebuilding`, so this one writes them out.
+test "each position is shown beside its evidence, latest first, and marked if it doesn't follow" {
+  entry = Entry.request(Request { client: "ann", number: 0, operation: :close(1) })
+  voters: List<ReplicaId> = [:r0, :r1, :r3]
+  early = Certificate { ballot: Ballot { view: 0, position: 1, entry: :no_op }, voters }
+  late = Certificate { ballot: Ballot { view: 1, position: 1, entry }, voters }
+  evidence: List<ViewChange> = [
+    ViewChange { sender: :r0, view: 2, prepared: [early] },
+    ViewChange { sender: :r1, view: 2, prepared: [late] },
+    ViewChange { sender: :r3, view: 2, prepared: [late] },
+  ]
+  expect rebuilding(NewView { view: 2, evidence, plan: [entry, :no_op, :no_op] }) == [
+    "position 0: ann#1 close 1  <- against the evidence",
+    "  nothing was prepared here",
+    "position 1: no-op  <- against the evidence",
+    "  ann#1 close 1 was prepared in view 1, as shown by r1, r3",
+    "  prepared in view 0, as shown by r0",
+    "position 2: no-op  <- against the evidence",
+    "  nothing was prepared here",
+  ]
+}
+
+test "the log and tickets that are shown are those of the honest replica that got furthest" {
+  steps: List<Step> = [
+    :lie(Tactic { liar: :r0, lie: :false_reply }),
+    :drop(Filter { to: [:replica(:r1)] }),
+    :ask("ann", :open("trouble")),
+  ]
+  expect state(play(steps, Settings { patience: 30 })) == [
+    "Log at r2",
+    "  0  ann#1 open trouble",
+    "",
+    "Tickets at r2",
+    "  1  trouble (open, unassigned)",
+  ]
 }

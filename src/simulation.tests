@@ -54,6 +54,21 @@ test "two replicas alone execute nothing, and the run gives up" {
   expect run.log_sizes() == [0, 0, 0, 0] and run.has_given_up() and run.now == 500
 }
 
+test "patience starts again with each bit of progress" {
+  steps = [Step.delay(Delay { least: 2, most: 2 })] + List.filled(5, opens("ann"))
+  run = play(steps, Settings { patience: 10 })
+  expect run.outcomes().size == 5 and run.now == 50 and not run.has_given_up()
+}
+
+test "a settle finishes what was asked before the next step, or gives up and goes on" {
+  settled = play([opens("ann"), :settle, :loss(100), opens("ann")], Settings { patience: 30 })
+  expect settled.outcomes() == [:opened(1)] and settled.has_given_up()
+
+  resumed = play([:loss(100), opens("ann"), :settle, :heal], Settings { patience: 30 })
+  expect resumed.timeline[0] == Record { tick: 30, happening: :gave_up }
+  expect resumed.outcomes() == [:opened(1)]
+}
+
 test "timeouts grow until they suit a slow network" {
   run = play([:delay(Delay { least: 30, most: 60 }), opens("ann"), opens("ann")])
   expect run.outcomes() == [:opened(1), :opened(2)]

@@ -13,3 +13,10 @@ code=0
 printf 'ann: open \377\n' | "$PROGRAM" > out 2> err || code=$?
 test "$code" = 2
 grep -q "isn't UTF-8" err
+
+if [ -w /dev/full ]; then
+  code=0
+  "$PROGRAM" script > /dev/full 2> err || code=$?
+  test "$code" = 3
+  grep -q 'the report is incomplete' err
+fi
