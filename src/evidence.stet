@@ -79,11 +79,6 @@ pub spec fn has_no_ties(prepared: [Ballot]) -> Bool {
   }
 }
 
-proof fn one_plan_follows(first: [Entry], second: [Entry], prepared: [Ballot]) {
-  require has_no_ties(prepared), follows(first, prepared), follows(second, prepared)
-  claim first == second
-}
-
 pub fn ViewChange.is_well_formed(self) -> Bool {
   @prepared.all(certificate => certificate.ballot.view < @view and is_quorum(certificate.voters))
 }
@@ -128,9 +123,7 @@ pub fn plan_from(evidence: [ViewChange]) -> List<Entry> {
 pub fn NewView.verify(self) -> Mandate {
   claim succeeds == (is_enough(@view, @evidence) and @plan == plan_from(@evidence))
   claim if succeeds { result.is_from(self) }
-  claim if @is_valid() and has_no_ties(ballots_in(@evidence)) { succeeds } by {
-    one_plan_follows(@plan, plan_from(@evidence), ballots_in(@evidence))
-  }
+  claim if @is_valid() and has_no_ties(ballots_in(@evidence)) { succeeds }
 
   if not is_quorum(@evidence.map(change => change.sender)) { fail Flaw.too_few_replicas }
   if not @evidence.all(change => change.view == @view and change.is_well_formed()) {

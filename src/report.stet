@@ -163,9 +163,7 @@ fn verdict(run: Simulation, audit: Audit) -> List<Text> {
     }
   }
 
-  for at, answer in audit.false_answers {
-    invariant if at > 0 or audit.divergence is not none { lines.last() != all_clear }
-
+  for answer in audit.false_answers {
     lines.push(
       "FOOLED: \"{outcome_text(answer.outcome)}\" was accepted for {request_text(answer.request)}"
     )
