@@ -39,13 +39,21 @@ spec fn code_owed(cluster: Cluster) -> u8 {
 }
 
 fn main() -> u8 {
+  // A script with no mistake is played and reported.
+  claim after script.parse(_) returned _ { simulation.play called and report.render called }
+
   // Unless the report was lost, the exit code says how the run really ended.
   claim every simulation.play returned run { result == 3 or result == code_owed(run.cluster) }
   claim (result == 2) == (simulation.play never called)
   claim (result == 3) == (io.with_stdout failed _)
 
   // The report's verdict comes from a true audit, and all of the report is printed.
-  claim before report.render(run, findings) { findings.is_safe() == is_unharmed(run.cluster) }
+  claim before report.render(run, findings) {
+    last simulation.play returned played
+      and identical(played, run)
+      and findings.is_safe() == is_unharmed(run.cluster)
+  }
+
   claim every report.render returned rendered { result == 3 or io.printed() == rendered.bytes }
 
   options = cli.read<Options>("pbft") catch e { return cli.report(e) }

@@ -65,12 +65,18 @@ pub fn Replica.new(id: ReplicaId) -> Replica { Replica { voter: Voter(id), servi
 // The caller has checked the message's signatures.
 pub fn Replica.receive(edit self, from: Address, message: Message, edit out: Outbox) {
   claim learns_only(old @voter, @voter, message)
+
+  // It enters a valid new view from its primary, and an invalid one can't unseat a working primary.
   claim if message is :new_view(new_view)
       and from == :replica(primary_of(new_view.view))
       and (old @voter).is_open_to(new_view.view)
       and new_view.is_valid()
       and has_no_ties(ballots_in(new_view.evidence)) {
     @voter.is_in(new_view) and @voter.backs_plan(new_view.view, new_view.plan)
+  }
+
+  claim if message is :new_view(new_view) and (old @voter).is_active() and not new_view.is_valid() {
+    @voter.view == old @voter.view
   }
 
   // Every new view that it announces or resends is valid.
