@@ -6,18 +6,25 @@ None.
 ## Rules that must always hold
 1. With at most one liar, honest replicas never execute different requests at the same position.
 2. A client accepts only a reply that two distinct replicas match, so one liar can't fool it.
-3. A new primary's plan is rejected unless it follows from the evidence.
-4. Nobody can speak in the name of an honest replica or a client, even inside evidence.
+3. A new primary's plan is rejected unless it follows from the evidence. With at most one liar, a
+   replica enters a valid new view that it's waiting for.
+4. Nobody can speak in the name of an honest replica or a client, even inside evidence or a plan.
 5. A request takes effect once, however often it's sent or ordered.
-6. No ticket is lost, and a closed ticket never changes.
+6. No ticket is lost, and a closed ticket never changes. An assign or a close touches only its own
+   ticket, and a refusal changes nothing.
 7. With at most one liar, every request is answered once the network delivers messages again.
 8. Whenever a replica enters or rejects a view, the report has already shown the very evidence and
    plan that it checked, under the version that the line names.
 9. No version that's shown as against the evidence is ever entered.
+10. The exit code and the report's last line miss no divergence and no false answer, and make none up.
 
 ## Other rules that a user would notice
 - A script may have two or more liars. Nothing is promised then, and the report says so.
+- An accepted reply counts as false if, when the run ends, no honest replica has that outcome for the
+  request, or one has another.
+- If output is lost, the exit code is 3, whatever happened in the run.
 - Clients are honest.
+- What a replica sends to itself arrives at once, and is never lost or dropped.
 - There are no checkpoints for now. Replicas keep all their votes, and a new view's plan starts from
   the first position.
 - A replica that any `lie` line names is a liar for the whole run. The report leaves out its state

@@ -85,36 +85,72 @@ Time only passes in `wait` and `settle`, and every script ends by settling.
 
 ## What's proved
 
-These hold for any messages that are delivered, in any order, and not just for the lies above.
-Signatures are simulated: a message is let in only if each honest node that it names really signed it.
+These hold for any messages that are delivered, in any order, and not just for the lies above. They're
+about steps that finish, so they don't rule out a panic or a stall.
 
+**Agreement**
 - With at most one liar, honest replicas never execute different requests at the same position, over
   any number of view changes (`replicas_agree` in src/cluster.stet, argued in src/agreement.stet).
   No replica takes back what it has executed.
 - A client accepts a reply just when two distinct replicas match on it (src/client.stet). With at
   most one liar, an honest replica has that outcome for the request, and no honest replica has
   another (`answers_are_true`).
-- A new primary's plan is rejected unless it follows from well-formed evidence of three replicas, and
-  no replica backs an entry that's against the plan (src/evidence.stet, src/voter.stet).
+
+**Signatures,** which are simulated by asking the node that's named. These hold however many lie.
+- A message is refused just when it forges an honest replica's signature or invents a request, even
+  inside a certificate or a plan, and then it changes nothing (`Cluster.deliver`). A liar's reply may
+  name an invented request, but no client accepts that.
 - No replica counts a vote or enters a view on evidence, and no client counts a reply, that was forged
   in an honest replica's name.
-- A request takes effect at most once on each replica (src/service.stet).
-- No ticket is lost or renamed, and a closed ticket never changes (src/tracker.stet).
-- The version that's looked up for a new view has just that evidence and plan, and never comes to mean
-  another (src/versions.stet). A plan that passes a replica's check has no position that the report
-  counts as against the evidence (src/report.stet). Printing them is only tested.
+- A request that's executed was made by its client (`no_request_is_invented`), and a client asks only
+  for what the script has it ask (`play`). That it asks once for each line is only tested.
+
+**New views**
+- A new primary's plan is rejected unless it follows from well-formed evidence of three replicas, and
+  no replica backs an entry that's against the plan (src/evidence.stet, src/voter.stet).
+- With at most one liar, a replica that's handed a valid new view by its primary enters it and backs
+  all of its plan, unless it has entered or passed that view already (`Cluster.deliver`). Sending those
+  votes is only tested.
+- An invalid new view never makes a replica leave a view that it has entered. Any new view that an
+  honest replica sends on receiving a message is valid (`Replica.receive`). That it sends one when it
+  should is only tested.
+- When a replica checks a new view, it reports that very one, and says that it entered or rejected it
+  only if it did (src/replica_views.stet). The version that's looked up for a new view has just that
+  evidence and plan, and never comes to mean another (src/versions.stet). A plan that passes the check
+  has no position that the report counts as against the evidence (src/report.stet). Printing them is
+  only tested.
+
+**The tracker** (src/tracker.stet, src/service.stet)
+- An open adds one unassigned ticket, with the next number. An assign or a close is refused just when
+  its ticket is missing or closed, and otherwise changes only that field of that ticket. The answer
+  says what was done, and a refusal changes nothing.
+- A request takes effect the first time that a replica executes it, and keeps the answer that the
+  tracker gave then. A repeat or a no-op changes no ticket and no answer.
+- No step of a replica loses or renames a ticket, or changes a closed one.
+
+**The verdict** (src/audit.stet, src/main.stet)
+- The audit finds a divergence just when two honest replicas differ, and names the earliest. It lists
+  every false answer and every unanswered request, and no others.
+- Once a script has been read, it's played. Unless output is lost, the exit code is then 4 if there
+  was a divergence or a false answer, or else 1 if a request wasn't answered, and otherwise 0. There's
+  no such harm with at most one liar (`harm_takes_two_liars`).
+- Unless output is lost, the whole report is printed, and its last line says that all is well just
+  when there was no harm. The DIVERGED, FOOLED and UNANSWERED lines are only tested.
 
 ## What's only tested
 
 - That anything gets done: requests are answered once the network heals, a primary that tells two
-  stories is caught, and a replica that lags catches up. Random scripts with one liar try this.
-- That the tracker's answers are the right ones, which those scripts compare with a plain model.
-- That a liar can't invent a client's request.
+  stories is caught, and a replica that lags catches up. Random scripts with one liar try this, and
+  compare the answers with a plain model. It relies on a replica's always hearing itself.
+- That a liar can't crash a replica. Besides the scripted lies, one test has a liar make up its own
+  messages, with extreme numbers, while the rest arrive in a random order.
+- The timeouts and the window.
 - That the report shows each version once, when it's first sent, and that a line which enters or
   rejects a view names the version that the replica checked. Random view changes with one or two liars
   compare the printed lines with the traced messages.
 - The simulated network, the lies, reading scripts and the rest of the report.
 
-Each run also checks that no honest node's message is refused as forged, and that each new view that
-an honest replica checks has been announced. It compares the honest replicas' logs and the accepted
-replies at the end.
+## What's checked on every run
+
+The program panics if an honest node's message is refused as forged, or if an honest replica checks a
+new view that hasn't been announced.
