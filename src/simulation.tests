@@ -168,3 +168,17 @@ test "a lie that two lines ask for is told once" {
   twice = play([lies(:r3, :forge), lies(:r3, :forge, [:r0, :r1]), opens("ann")])
   expect twice.forgeries == once.forgeries
 }
+
+test "a client that hears only from a forger accepts nothing" {
+  others = [ReplicaId.r0, :r1, :r2].map(id => Address.replica(id))
+  steps: List<Step> = [
+    lies(:r3, :forge),
+    :drop(Filter { kind: :reply, from: others }),
+    :ask("ann", :close(1)),
+  ]
+
+  // The forger names two fellow liars, or else hits on the reply that the honest replicas gave.
+  fellows = [lies(:r1, :bad_plan), lies(:r2, :bad_plan)] + steps
+  alone = [lies(:r3, :false_reply)] + steps
+  expect play(each(fellows, alone), Settings { patience: 100 }).outcomes() == []
+}
