@@ -1,7 +1,8 @@
 import random
 import ./adversary { Lie, Tactic }
-import ./messages { Address }
+import ./messages { Address, Envelope, Message }
 import ./network { Delay, Filter, Kind }
+import ./protocol { Reply, backing, primary_of }
 import ./simulation { Settings, Step, play }
 import ./tracker { Operation, Outcome }
 
@@ -87,17 +88,60 @@ test "a liar that shows its new view to one replica doesn't strand the other two
   check_random_script(327705, :r1)
 }
 
-test "however many replicas lie, the run ends, and each request is accounted for" (seed: u64) {
-  set_time_limit(120s)
+fn script_of_many_liars(seed: u64) -> List<Step> {
   var rng = random.new(seed)
-  steps = List.filled_by(40, _ => {
+  List.filled_by(40, _ => {
     liar = ReplicaId.all[rng.below(4)]
     random_step(edit rng, liar)
   })
+}
 
+test "however many replicas lie, the run ends, and each request is accounted for" (seed: u64) {
+  set_time_limit(120s)
+  steps = script_of_many_liars(seed)
   run = play(steps, Settings { seed, patience: 200 })
   expect run.cluster.answers.size + Audit.of(run).unanswered.size
     == steps.count(step => step is :ask(_, _))
+}
+
+test "a vote, a view change or a reply counts only if the replica that it names once sent it" (
+  seed: u64,
+  forger: ReplicaId,
+) {
+  set_time_limit(120s)
+  steps = [Step.lie(Tactic { liar: forger, lie: :forge })] + script_of_many_liars(seed)
+  run = play(steps, Settings { seed, patience: 200, is_traced: true })
+  var sent = Set<(ReplicaId, Message)>()
+  for record in run.timeline {
+    if record.happening is :arrived(Envelope { from: :replica(id), message, .. }) {
+      sent.add((id, message))
+    }
+  }
+
+  for answer in run.cluster.answers {
+    for sender in [answer.first, answer.second] {
+      reply = Reply { sender, request: answer.request, outcome: answer.outcome }
+      expect sent.has((sender, :reply(reply)))
+    }
+  }
+
+  for id in ReplicaId.all {
+    voter = run.replica(id).voter
+    for vote in voter.heard {
+      expect vote.sender == id or sent.has((vote.sender, :vote(vote)))
+    }
+
+    for change in voter.mandates.values().flat_map(mandate => mandate.evidence) {
+      expect change.sender == primary_of(change.view)
+        or sent.has((change.sender, :view_change(change)))
+      for certificate in change.prepared {
+        for signer in certificate.voters {
+          vote = backing(signer, certificate.ballot)
+          expect signer == change.sender or sent.has((signer, :vote(vote)))
+        }
+      }
+    }
+  }
 }
 
 fn both_lie(lie: Lie, audience: [Address]) -> List<Step> {
