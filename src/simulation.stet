@@ -2,12 +2,13 @@
 import ./adversary { Adversary, Tactic }
 import ./cluster { Cluster, sending }
 import ./evidence { NewView }
-import ./messages { Address, Envelope, Event, Outbox }
+import ./messages { Address, Envelope, Event, Message, Outbox }
 import ./network { Delay, Filter, Kind, Network, Percent, Tick, kind_of }
-import ./protocol { ReplicaId }
+import ./protocol { ReplicaId, Vote, backing }
 import ./replica { Replica }
 import ./tracker { Operation }
 import ./versions { Version, Versions }
+import ./voter { Voter }
 
 // A client repeats its request this often.
 const retry_interval = 20
@@ -137,9 +138,29 @@ fn Simulation.advance(edit self) {
 fn Simulation.deliver(edit self, envelope: Envelope) {
   if @settings.is_traced and envelope.from != envelope.to { @record(:arrived(envelope)) }
   if @adversary.is_ignoring(envelope) { return }
+  if envelope.from is :replica(id) and not could_send(@replica(id).voter, envelope.message) {
+    return @note_forgery(envelope)
+  }
+
   out = @cluster.deliver(envelope) catch _ { return @note_forgery(envelope) }
   @dispatch(out)
 }
+
+// The cluster lets liars sign for each other, and use any signature that was ever made, so that its
+// proofs cover those that collude. A scripted liar has only its own, and those that reached it.
+fn could_send(sender: Voter, message: Message) -> Bool {
+  match message {
+    :vote(vote) => holds(sender, vote)
+    :view_change(change) => change.sender == sender.id and change.prepared.all(certificate => {
+      certificate.voters.all(id => holds(sender, backing(id, certificate.ballot)))
+    })
+    :reply(reply) => reply.sender == sender.id
+    :new_view(_) => true  // Its evidence passed this check on the way to the primary.
+    :request(_) | :status(_) => true
+  }
+}
+
+fn holds(voter: Voter, vote: Vote) -> Bool { vote.sender == voter.id or voter.heard.has(vote) }
 
 fn Simulation.note_forgery(edit self, envelope: Envelope) {
   liar = @liar_at(envelope.from) else panic("an honest node never forges")
