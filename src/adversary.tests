@@ -12,8 +12,8 @@ fn announcing(evidence: [ViewChange], plan: [Entry]) -> Message {
 }
 
 // Returns what r1 sends in place of the truth.
-fn told(lie: Lie, truth: Message) -> List<Message> {
-  var adversary = Adversary { tactics: [Tactic { liar: :r1, lie }] }
+fn told(lies: [Lie], truth: Message) -> List<Message> {
+  var adversary = Adversary { tactics: lies.map(lie => Tactic { liar: :r1, lie }) }
   var out = Outbox { owner: :replica(:r1) }
   out.send(:replica(:r2), truth)
   adversary.intercept(out).envelopes.map(envelope => envelope.message)
@@ -21,17 +21,23 @@ fn told(lie: Lie, truth: Message) -> List<Message> {
 
 test "hide-evidence drops the liar's own certificates, and plans on the rest" {
   (own, blank) = (leaving(:r1, [ballot]), leaving(:r1))
-  expect told(:hide_evidence, :view_change(own)) == [:view_change(blank)]
-  expect told(:hide_evidence, announcing([own, leaving(:r2)], [ballot.entry]))
+  expect told([:hide_evidence], :view_change(own)) == [:view_change(blank)]
+  expect told([:hide_evidence], announcing([own, leaving(:r2)], [ballot.entry]))
     == [announcing([blank, leaving(:r2)], [])]
 
   witness = leaving(:r2, [ballot])
-  expect told(:hide_evidence, announcing([own, witness], [ballot.entry]))
+  expect told([:hide_evidence], announcing([own, witness], [ballot.entry]))
     == [announcing([blank, witness], [ballot.entry])]
 }
 
 test "bad-plan blanks the last request, or pads a plan that has none" {
-  expect told(:bad_plan, announcing([], [ballot.entry, ballot.entry, :no_op]))
+  expect told([:bad_plan], announcing([], [ballot.entry, ballot.entry, :no_op]))
     == [announcing([], [ballot.entry, :no_op, :no_op])]
-  expect told(:bad_plan, announcing([], [])) == [announcing([], [:no_op])]
+  expect told([:bad_plan], announcing([], [])) == [announcing([], [:no_op])]
+}
+
+test "hiding evidence doesn't mend a bad plan" {
+  evidence = [leaving(:r2, [ballot])]
+  expect told([:bad_plan, :hide_evidence], announcing(evidence, [ballot.entry]))
+    == [announcing(evidence, [:no_op])]
 }
