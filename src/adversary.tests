@@ -1,4 +1,6 @@
 // A lie that quietly told the truth would leave the tests that rely on it with nothing to try.
+import ./messages { Status }
+
 const request = Request { client: "ann", number: 0, operation: :close(1) }
 const ballot = Ballot { view: 0, position: 0, entry: :request(request) }
 
@@ -40,4 +42,45 @@ test "hiding evidence doesn't mend a bad plan" {
   evidence = [leaving(:r2, [ballot])]
   expect told([:bad_plan, :hide_evidence], announcing(evidence, [ballot.entry]))
     == [announcing(evidence, [:no_op])]
+}
+
+test "lies add up: each shows in what's sent, whatever the others and their order" (
+  drawn: List<Lie>,
+) {
+  lies = drawn.filter(lie => lie != :silent)
+  proposal = Vote { sender: :r1, phase: :pre_prepare, ballot }
+  expect told(drawn, :vote(proposal)).is_empty() == drawn.has(:silent)
+
+  votes = told(lies, :vote(proposal))
+  story = Ballot {
+    view: 0,
+    position: if lies.has(:skip) { 1 } else { 0 },
+    entry: if lies.has(:equivocate) { :no_op } else { ballot.entry },
+  }
+
+  forged = Vote { ..proposal, sender: :r0, ballot: Ballot { ..ballot, entry: :no_op } }
+  expect votes.has(:vote(Vote { ..proposal, ballot: story }))
+  expect votes.has(:vote(forged)) == lies.has(:forge)
+
+  reply = Message.reply(Reply { sender: :r1, request, outcome: :closed(1) })
+  expect told(lies, reply).has(reply) == not lies.has(:false_reply)
+
+  status = Status { executed: 0, lowest_open_view: 1, your_departure: 0 }
+  expect told(lies, :status(status)).has(:view_change(leaving(:r1))) == lies.has(:false_alarm)
+
+  own = leaving(:r1, [ballot])
+  shown = if lies.has(:hide_evidence) { leaving(:r1) } else { own }
+  changes = told(lies, :view_change(own))
+  expect changes.has(:view_change(shown))
+  expect changes.any(message => message != :view_change(shown)) == lies.has(:forge)
+
+  witness = leaving(:r0, [ballot])
+  evidence: List<ViewChange> = if lies.has(:thin_evidence) {
+    [witness, witness, witness]
+  } else {
+    [witness, shown]
+  }
+
+  planned: Entry = if lies.has(:bad_plan) { :no_op } else { ballot.entry }
+  expect told(lies, announcing([witness, own], [ballot.entry])) == [announcing(evidence, [planned])]
 }
