@@ -60,7 +60,7 @@ Time only passes in `wait` and `settle`, and every script ends by settling.
 | Step | What it does |
 |-|-|
 | `ann: open TITLE`, `ann: assign 1 bo`, `ann: close 1` | A client makes a request, once its earlier ones are answered. |
-| `lie REPLICA LIE [to NODE...]` | The replica starts this lie, to those nodes or to everyone. Lies add up. |
+| `lie REPLICA LIE [to NODE...]` | The replica starts this lie, to those nodes or to everyone. Lies add up, in any order. |
 | `behave REPLICA` | It stops lying. |
 | `drop KIND [from NODE...] [to NODE...]` | The network drops these messages. KIND is `all`, `request`, `pre-prepare`, `prepare`, `commit`, `view-change`, `new-view`, `reply` or `status`. |
 | `cut NODE` | It drops all that goes to or from the node. |

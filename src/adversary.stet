@@ -5,17 +5,19 @@ import ./messages { Address, Envelope, Message, Outbox }
 import ./protocol { Ballot, Entry, ReplicaId, Reply, Request, Vote }
 import ./tracker { Outcome }
 
+// A message goes through the lies in this order, so that none undoes another. A plan is spoiled
+// only once it's been rebuilt, and a vote is forged from the true one.
 pub table Lie   | word: Str {
   silent        | "silent"
   deaf          | "deaf"
-  equivocate    | "equivocate"
-  skip          | "skip"
   false_reply   | "false-reply"
-  false_alarm   | "false-alarm"
   hide_evidence | "hide-evidence"
   thin_evidence | "thin-evidence"
   bad_plan      | "bad-plan"
   forge         | "forge"
+  equivocate    | "equivocate"
+  skip          | "skip"
+  false_alarm   | "false-alarm"
 }
 
 // An empty audience is everyone.
@@ -54,11 +56,12 @@ fn Tactic.covers(self, liar: Address, other: Address) -> Bool {
   liar == :replica(@liar) and other != liar and (@audience.is_empty() or @audience.has(other))
 }
 
-// Lies add up in the order that they began, and each is told once, however many tactics ask for it.
+// Lies add up, and each is told once, however many tactics ask for it.
 fn Adversary.distort(self, liar: ReplicaId, envelope: Envelope) -> List<Envelope> {
   tactics = @tactics.filter(tactic => tactic.covers(envelope.from, envelope.to))
   var messages: List<Message> = [envelope.message]
-  for lie in Set.of(tactics.map(tactic => tactic.lie)) {
+  for lie in Lie.all {
+    if not tactics.any(tactic => tactic.lie == lie) { continue }
     messages = messages.flat_map(message => @lies_for(liar, lie, message))
   }
 

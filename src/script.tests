@@ -65,7 +65,7 @@ test complaint {
 
 test "an unknown word or a bad name is refused, with what's allowed" {
   expect complaint("dance").contains("heal, wait or settle")
-  expect complaint("lie r0 fib").contains("silent, deaf, equivocate")
+  expect complaint("lie r0 fib").contains("silent, deaf, false-reply")
   expect complaint("drop votes").contains("all, request, pre-prepare")
   expect complaint("{each("r1", "to", "", "ann lee")}: close 1").contains("a client's name")
 }
