@@ -171,3 +171,10 @@ test "requests that were never answered are listed" {
   audit = Audit.of(play(steps, Settings { patience: 100 }))
   expect audit.is_safe() and audit.unanswered.map(request => request.number) == [0, 1]
 }
+
+test "a true answer isn't called false because the liars gave it first" {
+  rest: List<Step> = [:delay(Delay { least: 1, most: 9 }), :ask("ann", :open("trouble"))]
+  run = play(both_lie(:bad_plan, []) + rest, Settings { seed: 528 })
+  expect run.cluster.answers is [Answer { outcome: :opened(1), first: :r0, second: :r1, .. }]
+  expect Audit.of(run).is_safe()
+}
