@@ -144,6 +144,27 @@ test "a vote, a view change or a reply counts only if the replica that it names 
   }
 }
 
+test "once a run has settled, the answers of liars that told no lie are found to be true" (
+  seed: u64,
+) {
+  set_time_limit(120s)
+  var rng = random.new(seed)
+  liars = rng.sample(ReplicaId.all, rng.between(1, 3))
+  var steps = List<Step>()
+  for liar in liars {
+    steps.extend([:lie(Tactic { liar, lie: :silent }), :behave(liar)])
+  }
+
+  steps.extend(script_of_many_liars(seed).filter(step => step is not :lie(_)))
+
+  // The liars get a head start on the last request.
+  honest = ReplicaId.all.filter(id => not liars.has(id)).map(id => Address.replica(id))
+  steps.extend([:heal, :settle, :drop(Filter { kind: :commit, to: honest })])
+  steps.extend([:ask("ann", :close(1)), :wait(u32(rng.below(40))), :heal])
+  expect Audit.of(play(steps, Settings { seed }))
+    == Audit { divergence: none, false_answers: [], unanswered: [] }
+}
+
 fn both_lie(lie: Lie, audience: [Address]) -> List<Step> {
   [ReplicaId.r0, :r1].map(liar => Step.lie(Tactic { liar, lie, audience }))
 }
