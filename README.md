@@ -68,7 +68,7 @@ Time only passes in `wait` and `settle`, and every script ends by settling.
 | `heal` | It stops dropping and losing messages. |
 | `delay LEAST MOST` | Messages take this many ticks, which is 1 to 3 at first. |
 | `wait TICKS` | Time passes. |
-| `settle` | Time passes until every request is answered and the honest replicas are level. |
+| `settle` | Time passes until every request is answered, an honest replica has executed them all, the honest replicas are level, and no view change is under way. |
 
 | Lie | What the liar does |
 |-|-|

@@ -113,11 +113,14 @@ fn Simulation.progress(self) -> Int {
   @cluster.answers.size + @honest_ids().sum(id => @replica(id).service.state.outcomes.size)
 }
 
-// Every request is answered, the honest replicas are level, and no view change is under way. A
-// replica that has left alone may wait forever for the others, so that doesn't count as one.
+// Every request is answered, and an honest replica has executed them all, since two liars can
+// answer first. The honest replicas are level, and no view change is under way. A replica that has
+// left alone may wait forever for the others, so that doesn't count as one.
 fn Simulation.is_settled(self) -> Bool {
   honest = @honest_ids()
   @cluster.clients.all((_, client) => client.waiting_on() is none)
+    and (honest.is_empty()
+      or honest.any(id => @replica(id).service.state.outcomes.size == @cluster.answers.size))
     and honest.all(id => @replica(id).service.log.size == @replica(honest[0]).service.log.size)
     and honest.all(
       id => @replica(id).voter.is_active()
