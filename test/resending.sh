@@ -19,4 +19,14 @@ check() {
   test "$both" -le $((3 * (log + wait) + 500))
 }
 
-check 'lie r0 silent'
+for lie in silent deaf skip false-reply false-alarm forge 'equivocate to r3'; do
+  check "lie r0 $lie"
+done
+
+for lie in hide-evidence thin-evidence bad-plan; do
+  check "lie r1 $lie"$'\ndrop request to r0'
+done
+
+for dropped in 'all from r0' 'all to r0'; do
+  check "drop $dropped"
+done
