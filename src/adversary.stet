@@ -83,10 +83,14 @@ fn Adversary.lies_for(self, liar: ReplicaId, lie: Lie, truth: Message) -> List<M
     (:false_alarm, :status(status)) => {
       [
         truth,
-        :view_change(ViewChange { sender: liar, view: status.lowest_open_view, prepared: [] }),
+        :view_change(Frozen.of(ViewChange {
+          sender: liar,
+          view: status.lowest_open_view,
+          prepared: [],
+        })),
       ]
     }
-    (:hide_evidence, :view_change(change)) => [:view_change(hidden(liar, change))]
+    (:hide_evidence, :view_change(change)) => [:view_change(Frozen.of(hidden(liar, change)))]
     (:hide_evidence, :new_view(new_view)) => {
       [rebuilt(new_view, new_view.evidence.map(change => hidden(liar, change)))]
     }
@@ -94,7 +98,7 @@ fn Adversary.lies_for(self, liar: ReplicaId, lie: Lie, truth: Message) -> List<M
       rebuilt(new_view, List.filled(3, new_view.evidence[0])),
     ]
     (:bad_plan, :new_view(new_view)) => [
-      :new_view(NewView { ..new_view, plan: spoiled(new_view.plan) }),
+      :new_view(Frozen.of(NewView { ..new_view, plan: spoiled(new_view.plan) })),
     ]
     (:forge, _) => @forgeries(liar, truth) + [truth]
     else => [truth]
@@ -123,7 +127,12 @@ fn Adversary.forgeries(self, liar: ReplicaId, truth: Message) -> List<Message> {
     }
     :view_change(change) => {
       ballot = Ballot { view: change.view - 1, position: 0, entry: :no_op }
-      [:view_change(ViewChange { ..change, prepared: [Certificate { ballot, voters: others }] })]
+      [
+        :view_change(Frozen.of(ViewChange {
+          ..change,
+          prepared: [Certificate { ballot, voters: others }],
+        })),
+      ]
     }
     else => []
   }
@@ -146,7 +155,7 @@ fn hidden(liar: ReplicaId, change: ViewChange) -> ViewChange {
 }
 
 fn rebuilt(new_view: NewView, take evidence: List<ViewChange>) -> Message {
-  :new_view(NewView { view: new_view.view, plan: plan_from(evidence), evidence })
+  :new_view(Frozen.of(NewView { view: new_view.view, plan: plan_from(evidence), evidence }))
 }
 
 // Blanks the plan's last request, or pads a plan that has none.

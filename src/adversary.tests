@@ -10,7 +10,7 @@ fn leaving(sender: ReplicaId, prepared: [Ballot] = []) -> ViewChange {
 }
 
 fn announcing(evidence: [ViewChange], plan: [Entry]) -> Message {
-  :new_view(NewView { view: 1, evidence, plan })
+  :new_view(Frozen.of(NewView { view: 1, evidence, plan }))
 }
 
 // Returns what r1 sends in place of the truth.
@@ -23,7 +23,7 @@ fn told(lies: [Lie], truth: Message) -> List<Message> {
 
 test "hide-evidence drops the liar's own certificates, and plans on the rest" {
   (own, blank) = (leaving(:r1, [ballot]), leaving(:r1))
-  expect told([:hide_evidence], :view_change(own)) == [:view_change(blank)]
+  expect told([:hide_evidence], :view_change(Frozen.of(own))) == [:view_change(Frozen.of(blank))]
   expect told([:hide_evidence], announcing([own, leaving(:r2)], [ballot.entry]))
     == [announcing([blank, leaving(:r2)], [])]
 
@@ -66,13 +66,14 @@ test "lies add up: each shows in what's sent, whatever the others and their orde
   expect told(lies, reply).has(reply) == not lies.has(:false_reply)
 
   status = Status { executed: 0, lowest_open_view: 1, your_departure: 0 }
-  expect told(lies, :status(status)).has(:view_change(leaving(:r1))) == lies.has(:false_alarm)
+  expect told(lies, :status(status)).has(:view_change(Frozen.of(leaving(:r1))))
+    == lies.has(:false_alarm)
 
   own = leaving(:r1, [ballot])
   shown = if lies.has(:hide_evidence) { leaving(:r1) } else { own }
-  changes = told(lies, :view_change(own))
-  expect changes.has(:view_change(shown))
-  expect changes.any(message => message != :view_change(shown)) == lies.has(:forge)
+  changes = told(lies, :view_change(Frozen.of(own)))
+  expect changes.has(:view_change(Frozen.of(shown)))
+  expect changes.any(message => message != :view_change(Frozen.of(shown))) == lies.has(:forge)
 
   witness = leaving(:r0, [ballot])
   evidence: List<ViewChange> = if lies.has(:thin_evidence) {

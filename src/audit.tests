@@ -133,7 +133,7 @@ test "a vote, a view change or a reply counts only if the replica that it names 
 
     for change in voter.mandates.values().flat_map(mandate => mandate.evidence) {
       expect change.sender == primary_of(change.view)
-        or sent.has((change.sender, :view_change(change)))
+        or sent.has((change.sender, :view_change(Frozen.of(change))))
       for certificate in change.prepared {
         for signer in certificate.voters {
           vote = backing(signer, certificate.ballot)

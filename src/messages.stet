@@ -3,11 +3,12 @@ import ./client { Answer }
 import ./evidence { Flaw, NewView, ViewChange }
 import ./protocol { Ballot, Entry, ReplicaId, Reply, Request, View, Vote }
 
+// A view change or a new view is as long as the log, and may be resent without end, so it's shared.
 pub type Message =
   | request(Request)
   | vote(Vote)
-  | view_change(ViewChange)
-  | new_view(NewView)
+  | view_change(Frozen<ViewChange>)
+  | new_view(Frozen<NewView>)
   | reply(Reply)
   | status(Status)
 

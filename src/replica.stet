@@ -24,11 +24,12 @@ pub type Replica {
   proposals: Map<(View, Position), Entry> = Map(),  // The first that it heard for each position.
   unproposed: Deque<Request> = Deque(),             // Only the primary has any.
   next_position: Position = 0,
-  departures: Map<ReplicaId, ViewChange> = Map(),  // The latest view change from each replica.
-  announced: View = 0,                             // The last view that it announced as primary.
-  ticks_stalled: Size = 0,                         // Since it last executed anything in this view.
-  ticks_waited: Size = 0,                          // For the oldest request, in this view.
-  age: Size = 0,                                   // In ticks.
+  // The latest view change from each replica.
+  departures: Map<ReplicaId, Frozen<ViewChange>> = Map(),
+  announced: Frozen<NewView>? = none,  // The last view that it announced as primary.
+  ticks_stalled: Size = 0,             // Since it last executed anything in this view.
+  ticks_waited: Size = 0,              // For the oldest request, in this view.
+  age: Size = 0,                       // In ticks.
 }
   // It executes at each position only what a quorum has committed to there.
   claim every position, ballot in @service.log {
@@ -38,6 +39,7 @@ pub type Replica {
     ballot.position == position and was_committed(@voter.heard, ballot)
   }
   claim every id, change in @departures { change.sender == id and change.is_well_formed() }
+  claim if @announced is some(new_view) { new_view.is_valid() }
   claim every method { keeps_its_word(old self, self) }
   claim every method {
     keeps_tickets(old @service.state.tracker.tickets, @service.state.tracker.tickets)

@@ -89,7 +89,10 @@ test "a replica leaves when a request waits too long, and goes no further until 
   _ = backup.feed([:request(opening(0))])
   expect backup.view_after(base_timeout - 1) == 0 and backup.view_after(1) == 1
   expect backup.view_after(1000) == 1
-  _ = backup.feed([:view_change(leaving(:r0, 1)), :view_change(leaving(:r3, 5))])
+  _ = backup.feed([
+    :view_change(Frozen.of(leaving(:r0, 1))),
+    :view_change(Frozen.of(leaving(:r3, 5))),
+  ])
   expect backup.view_after(2 * base_timeout - 1) == 1 and backup.view_after(1) == 2
 }
 
@@ -103,9 +106,13 @@ test "serving a later request only buys the primary a tick for each that's pendi
 
 test "a replica follows two others, but not one, and not a malformed view change" {
   var backup = Replica(:r1)
-  expect backup.feed([:view_change(leaving(:r0, 7)), :view_change(leaving(:r0, 8))]) == []
-  expect backup.feed([:view_change(leaving(:r2, 2, [ballot_for(0, 0, view: 2)]))]) == []
-  expect backup.feed([:view_change(leaving(:r2, 2))]) == [:view_change(leaving(:r1, 2))]
+  expect backup.feed([
+    :view_change(Frozen.of(leaving(:r0, 7))),
+    :view_change(Frozen.of(leaving(:r0, 8))),
+  ]) == []
+  expect backup.feed([:view_change(Frozen.of(leaving(:r2, 2, [ballot_for(0, 0, view: 2)])))]) == []
+  expect backup.feed([:view_change(Frozen.of(leaving(:r2, 2)))])
+    == [:view_change(Frozen.of(leaving(:r1, 2)))]
 }
 
 test "a backup shows its proposal to one that disagrees, and leaves on seeing two" {
@@ -114,7 +121,7 @@ test "a backup shows its proposal to one that disagrees, and leaves on seeing tw
   _ = backup.feed([:vote(first)])
   expect backup.feed([:vote(backing(:r3, second.ballot))]) == [:vote(first)]
   expect backup.feed([:vote(second)])
-    == [:vote(first), :vote(second), :view_change(leaving(:r1, 1))]
+    == [:vote(first), :vote(second), :view_change(Frozen.of(leaving(:r1, 1)))]
 }
 
 test "a new primary proposes the plan again, and then the requests that aren't in it" {
@@ -125,18 +132,22 @@ test "a new primary proposes the plan again, and then the requests that aren't i
     leaving(:r2, 1, [ballot_for(1, 1)]),
     leaving(:r3, 1),
   ]
-  expect primary.feed([:view_change(evidence[1]), :view_change(evidence[2])], from: :r1) == [
-    :view_change(evidence[0]),
-    :new_view(NewView { view: 1, evidence, plan: [:no_op, :request(opening(1))] }),
-    :vote(backing(:r1, Ballot { view: 1, position: 0, entry: :no_op })),
-    :vote(backing(:r1, ballot_for(1, 1, view: 1))),
-    :vote(backing(:r1, ballot_for(0, 2, view: 1))),
-  ]
+  expect primary.feed(
+    [:view_change(Frozen.of(evidence[1])), :view_change(Frozen.of(evidence[2]))],
+    from: :r1,
+  )
+    == [
+      :view_change(Frozen.of(evidence[0])),
+      :new_view(Frozen.of(NewView { view: 1, evidence, plan: [:no_op, :request(opening(1))] })),
+      :vote(backing(:r1, Ballot { view: 1, position: 0, entry: :no_op })),
+      :vote(backing(:r1, ballot_for(1, 1, view: 1))),
+      :vote(backing(:r1, ballot_for(0, 2, view: 1))),
+    ]
 }
 
 fn second_view(plan: [Entry]) -> Message {
   evidence = [ReplicaId.r0, :r2, :r3].map(id => leaving(id, 2))
-  :new_view(NewView { view: 2, evidence, plan })
+  :new_view(Frozen.of(NewView { view: 2, evidence, plan }))
 }
 
 test "a backup enters a new view from its primary alone, and backs a proposal that came early" {
@@ -144,14 +155,17 @@ test "a backup enters a new view from its primary alone, and backs a proposal th
   var backup = Replica(:r1)
   expect backup.feed([:vote(backing(:r2, early)), second_view([])], from: :r3) == []
   expect backup.feed([second_view([])])
-    == [:view_change(leaving(:r1, 2)), :vote(backing(:r1, early))]
+    == [:view_change(Frozen.of(leaving(:r1, 2))), :vote(backing(:r1, early))]
 }
 
 test "a bad plan unseats its own primary, and no other" {
   var backup = Replica(:r1)
   expect backup.feed([second_view([:no_op])]) == [] and backup.voter.view == 0
-  _ = backup.feed([:view_change(leaving(:r0, 2)), :view_change(leaving(:r3, 2))])
-  expect backup.feed([second_view([:no_op])]) == [:view_change(leaving(:r1, 3))]
+  _ = backup.feed([
+    :view_change(Frozen.of(leaving(:r0, 2))),
+    :view_change(Frozen.of(leaving(:r3, 2))),
+  ])
+  expect backup.feed([second_view([:no_op])]) == [:view_change(Frozen.of(leaving(:r1, 3)))]
 }
 
 test "two stories about a later view don't unseat a working primary" {
@@ -164,8 +178,8 @@ test "a new primary gets a whole timeout, however long its view took to arrive" 
   var backup = Replica(:r1)
   _ = backup.feed([
     :request(opening(0)),
-    :view_change(leaving(:r0, 2)),
-    :view_change(leaving(:r3, 2)),
+    :view_change(Frozen.of(leaving(:r0, 2))),
+    :view_change(Frozen.of(leaving(:r3, 2))),
   ])
   expect backup.view_after(3 * base_timeout - 1) == 2
   _ = backup.feed([second_view([])])
@@ -178,7 +192,7 @@ test "the window starts where the plan ends, for a proposal that's early or on t
   plan = List.filled(99, Entry.no_op) + [prepared.entry]
   (inside, outside) = (ballot_for(1, 163, view: 2), ballot_for(2, 164, view: 2))
   var messages: List<Message> = [:vote(backing(:r2, inside)), :vote(backing(:r2, outside))]
-  messages.insert(each(0, 2), :new_view(NewView { view: 2, evidence, plan }))
+  messages.insert(each(0, 2), :new_view(Frozen.of(NewView { view: 2, evidence, plan })))
 
   var backup = Replica(:r1)
   _ = backup.feed(messages)

@@ -21,14 +21,8 @@ fn Replica.resend(self, peer: Address, status: Status, edit out: Outbox) {
     out.send(peer, :view_change(change))
   }
 
-  if @is_primary()
-      and @voter.view >= status.lowest_open_view
-      and @voter.mandates.get(@voter.view) is some(mandate) {
-    out.send(peer, :new_view(NewView {
-      view: mandate.view,
-      evidence: mandate.evidence,
-      plan: mandate.plan,
-    }))
+  if @is_primary() and @announced is some(new_view) and new_view.view >= status.lowest_open_view {
+    out.send(peer, :new_view(new_view))
   }
 
   for offset in 0..window {

@@ -33,10 +33,10 @@ fn Replica.leave_for(edit self, view: View, cause: Cause, edit out: Outbox) {
   (@ticks_stalled, @ticks_waited) = (0, 0)
   @unproposed.clear()
   out.events.push(:left_for(view, cause))
-  out.broadcast(:view_change(change))
+  out.broadcast(:view_change(Frozen.of(change)))
 }
 
-fn Replica.on_view_change(edit self, change: ViewChange, edit out: Outbox) {
+fn Replica.on_view_change(edit self, change: Frozen<ViewChange>, edit out: Outbox) {
   if change.view <= (@departures.get(change.sender)?.view else 0) { return }
   if not change.is_well_formed() { return }
   @departures[change.sender] = change
@@ -50,19 +50,19 @@ fn Replica.on_view_change(edit self, change: ViewChange, edit out: Outbox) {
 
 fn Replica.announce_if_ready(edit self, edit out: Outbox) {
   view = @voter.view
-  if primary_of(view) != @voter.id or @announced == view { return }
+  if primary_of(view) != @voter.id or @announced?.view == view { return }
   senders = ReplicaId.all.filter(id => @departures.get(id)?.view == view)
   if not is_quorum(senders) { return }
 
-  evidence = senders.filter_map(id => @departures.get(id))
+  evidence = senders.filter_map(id => @departures.get(id)?.value)
   prove every change in evidence { change.view == view and change.is_well_formed() }
   prove every id in senders {
     any change in evidence { change.sender == id }
   }
 
-  new_view = NewView { view, plan: plan_from(evidence), evidence }
+  new_view = Frozen.of(NewView { view, plan: plan_from(evidence), evidence })
   prove new_view.is_valid()
-  @announced = view
+  @announced = new_view
   out.broadcast(:new_view(new_view))
 }
 

@@ -174,15 +174,21 @@ fn Simulation.note_forgery(edit self, envelope: Envelope) {
 
 fn Simulation.dispatch(edit self, take intended: Outbox) {
   out = @adversary.intercept(intended)
+  is_honest = @liar_at(out.owner) is none
 
   // What a liar thinks means nothing, so its events aren't recorded.
-  if @liar_at(out.owner) is none {
+  if is_honest {
     for event in out.events { @record(:event(out.owner, @with_version(event))) }
   }
 
   // Announcements are read from what really goes out, since a liar can change even what it resends.
   for envelope in out.envelopes {
     if envelope.to != out.owner and envelope.message is :new_view(new_view) {
+      // An honest primary only resends what it announced, and comparing that each time is slow.
+      if is_honest and @versions.get(Version { view: new_view.view, number: 1 }) is not none {
+        continue
+      }
+
       if @versions.add(new_view) is some(version) { @record(:announced(out.owner, version)) }
     }
   }
