@@ -49,6 +49,12 @@ pub fn Client.receive(edit self, reply: Reply) -> Answer? {
 
   claim every kept in @replies { kept == reply or (old @replies).has(kept) }
 
+  // Until it accepts one, it forgets no reply to its request, so a liar can't crowd a true one out.
+  claim if result is none {
+    (@waiting_on() != reply.request or @replies.has(reply))
+      and every earlier in old @replies { @replies.has(earlier) }
+  }
+
   if @waiting_on() != reply.request { return none }
   first = @replies.first_where(earlier => seconds(reply, earlier))?.sender else {
     @replies.push_unique(reply)
