@@ -125,6 +125,12 @@ pub fn NewView.verify(self) -> Mandate {
   claim if succeeds { result.is_from(self) }
   claim if @is_valid() and has_no_ties(ballots_in(@evidence)) { succeeds }
 
+  // The flaw that it names is really there.
+  spec has_three = holds_for_three(id => any change in @evidence { change.sender == id })
+  claim if not has_three { fails Flaw.too_few_replicas }
+  claim if has_three and not is_enough(@view, @evidence) { fails Flaw.bad_evidence }
+  claim if is_enough(@view, @evidence) { succeeds or fails Flaw.wrong_plan }
+
   if not is_quorum(@evidence.map(change => change.sender)) { fail Flaw.too_few_replicas }
   if not @evidence.all(change => change.view == @view and change.is_well_formed()) {
     fail Flaw.bad_evidence

@@ -77,6 +77,13 @@ fn Replica.on_new_view(edit self, new_view: NewView, edit out: Outbox) {
   // An invalid new view can't unseat a working primary.
   claim if (old @voter).is_active() and not new_view.is_valid() { identical(self, old self) }
 
+  // It says so when it rejects a view, and moves on if that's the one that it was waiting for.
+  claim if (old @voter).is_open_to(new_view.view) and not new_view.is_valid() {
+    out.events.get(old out.events.size) is some(:rejected(_, _))
+      and @voter.view
+        == if old @voter.view == new_view.view { new_view.view + 1 } else { old @voter.view }
+  }
+
   // It reports the very new view that it checked, and what it really did with that.
   claim (old out.events).is_prefix_of(out.events)
   claim every event in out.events[old out.events.size..] {
