@@ -1,5 +1,5 @@
 // The scripted lies. A liar runs the honest code, and the adversary rewrites what that sends. The
-// proofs assume nothing about this module.
+// proof of agreement assumes nothing about this module.
 import ./evidence { Certificate, NewView, ViewChange, plan_from }
 import ./messages { Address, Envelope, Message, Outbox }
 import ./protocol { Ballot, Entry, ReplicaId, Reply, Request, Vote }
@@ -40,6 +40,11 @@ pub fn Adversary.is_ignoring(self, envelope: Envelope) -> Bool {
 
 // Sees all that any node sends, and returns what goes out in its place.
 pub fn Adversary.intercept(edit self, take out: Outbox) -> Outbox {
+  // No lie changes who a message is from or to. A new view has no other signature than that.
+  claim every sent in result.envelopes {
+    any meant in old out.envelopes { sent.from == meant.from and sent.to == meant.to }
+  }
+
   if out.envelopes.first()?.message is some(:request(request)) and not @overheard.has(request) {
     @overheard = copy @overheard.last_items(1) + [request]
   }
