@@ -39,7 +39,16 @@ spec fn code_owed(cluster: Cluster) -> u8 {
 }
 
 fn main() -> u8 {
-  // A script with no mistake is played and reported.
+  // A script that can be read is parsed whole, and one with no mistake is played and reported.
+  claim cli.read called
+  claim after cli.read(_) returned _ { io.reader_or_stdin called }
+  claim after io.reader_or_stdin(_) returned _ { io.Reader.read_all called }
+  claim after io.Reader.read_all returned input { input.utf8() is none or script.parse called }
+  claim before script.parse(parsed) {
+    last io.Reader.read_all returned input and parsed.bytes == input
+  }
+
+  claim before simulation.play(played, _) { last script.parse returned parsed and played == parsed }
   claim after script.parse(_) returned _ { simulation.play called and report.render called }
 
   // Unless the report was lost, the exit code says how the run really ended.
