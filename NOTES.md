@@ -1,7 +1,18 @@
 # Notes
 
 ## Open questions about the spec
-None.
+1. Should a run that did harm exit with 4 even if its report was lost? Today it exits with 3, as in
+   `tmp/main scenarios/two-liars.txt > /dev/full`, so a caller knows that the report is incomplete,
+   but not that there was harm.
+2. Should an answer that no honest replica ever executes count as false? Today it's FOOLED, with exit
+   code 4, even if it's right. That takes two liars and honest replicas that can't catch up, or four
+   liars. The alternative is a verdict of its own, such as UNCONFIRMED.
+3. Will these rules ever run on a network that can lose what a replica sends to itself? Today no
+   script can, and replicas rely on it: with such losses they can stall for good, though they still
+   agree. The alternative is for a replica to handle its own messages without sending them.
+4. Should a long queue be able to unseat an honest primary? Today 1,000 clients under `delay 1 10` can
+   make a backup leave because "a request is being passed over", though none is. Everything is still
+   answered. The alternative is a longer allowance, which a censoring primary would get too.
 
 ## Rules that must always hold
 1. With at most one liar, honest replicas never execute different requests at the same position.
@@ -17,7 +28,8 @@ None.
 8. Whenever a replica enters or rejects a view, the report has already shown the very evidence and
    plan that it checked, under the version that the line names.
 9. No version that's shown as against the evidence is ever entered.
-10. The exit code and the report's last line miss no divergence and no false answer, and make none up.
+10. Unless output is lost, the exit code and the report's last line miss no divergence and no false
+    answer, and make none up.
 
 ## Other rules that a user would notice
 - A script may have two or more liars. Nothing is promised then, and the report says so.
@@ -46,4 +58,5 @@ None.
 - A backup ignores a proposal that's 64 or more positions past both its log and the view's plan. A
   primary stays within 32.
 - A `settle` that runs out of patience is noted in the timeline, and the script goes on.
+- A script's lines end at LF or CR LF. A comment runs to there, even past a lone CR.
 - A script with a mistake isn't played at all.

@@ -27,7 +27,9 @@ ticks to wait for progress, which is 10,000 by default. Raise it for a very slow
 
 The exit code is 0 if every request was answered, 1 if some weren't, 2 for bad input, 3 if output was
 lost, and 4 if replicas diverged or a client was fooled, which takes two liars. Everything is kept in
-memory: 100,000 requests take about 6 seconds and 1.2 GB.
+memory: 100,000 requests take about 6 seconds and 1.2 GB. Time grows with the square of the number of
+clients, and 8,000 take about 3 seconds. Each view change takes time in proportion to the log, and so
+does each new view that a liar resends.
 
 ## Versions of a view
 
@@ -97,9 +99,12 @@ about steps that finish, so they don't rule out a panic or a stall.
   another (`answers_are_true`).
 
 **Signatures,** which are simulated by asking the node that's named. These hold however many lie.
-- A message is refused just when it forges an honest replica's signature or invents a request, even
-  inside a certificate or a plan, and then it changes nothing (`Cluster.deliver`). A liar's reply may
-  name an invented request, but no client accepts that.
+- The cluster refuses a message just when it names an honest replica that never signed it, or invents
+  a request, even inside a certificate or a plan, and then it changes nothing (`Cluster.deliver`). A
+  liar's reply may name an invented request, but no client accepts that. The simulator also refuses a
+  signature that never reached the sender, even a fellow liar's, and that's only tested.
+- A new view and a status have no signature of their own, so a replica goes by who sent them. No
+  scripted lie changes that (`Adversary.intercept`). That the network doesn't is only tested.
 - No replica counts a vote or enters a view on evidence, and no client counts a reply, that was forged
   in an honest replica's name.
 - A request that's executed was made by its client (`no_request_is_invented`), and a client asks only
@@ -114,6 +119,9 @@ about steps that finish, so they don't rule out a panic or a stall.
 - An invalid new view never makes a replica leave a view that it has entered. Any new view that an
   honest replica sends on receiving a message is valid (`Replica.receive`). That it sends one when it
   should is only tested.
+- A replica that checks an invalid new view says that it rejects it, and leaves for the next view if
+  it was waiting for that one (`Replica.on_new_view`). The check fails with a flaw that's really there
+  (`NewView.verify`).
 - When a replica checks a new view, it reports that very one, and says that it entered or rejected it
   only if it did (src/replica_views.stet). The version that's looked up for a new view has just that
   evidence and plan, and never comes to mean another (src/versions.stet). A plan that passes the check
@@ -130,10 +138,12 @@ about steps that finish, so they don't rule out a panic or a stall.
 
 **The verdict** (src/audit.stet, src/main.stet)
 - The audit finds a divergence just when two honest replicas differ, and names the earliest. It lists
-  every false answer and every unanswered request, and no others.
-- Once a script has been read, it's played. Unless output is lost, the exit code is then 4 if there
-  was a divergence or a false answer, or else 1 if a request wasn't answered, and otherwise 0. There's
-  no such harm with at most one liar (`harm_takes_two_liars`).
+  every false answer and every unanswered request, and no others. An answer counts as false if no
+  honest replica has it. That a run waits for them to catch up is only tested.
+- All of a UTF-8 script goes to the parser, and if that accepts it, just its steps go to the
+  simulator. Unless output is lost, the exit code is then 4 if there was a divergence or a false
+  answer, or else 1 if a request wasn't answered, and otherwise 0. There's no such harm with at most
+  one liar (`harm_takes_two_liars`).
 - Unless output is lost, the whole report is printed, and its last line says that all is well just
   when there was no harm. The DIVERGED, FOOLED and UNANSWERED lines are only tested.
 
@@ -144,7 +154,7 @@ about steps that finish, so they don't rule out a panic or a stall.
   compare the answers with a plain model. It relies on a replica's always hearing itself.
 - That a liar can't crash a replica. Besides the scripted lies, one test has a liar make up its own
   messages, with extreme numbers, while the rest arrive in a random order.
-- The timeouts and the window.
+- The timeouts and the window, and that resending stays cheap after a long log (test/resending.sh).
 - That the report shows each version once, when it's first sent, and that a line which enters or
   rejects a view names the version that the replica checked. Random view changes with one or two liars
   compare the printed lines with the traced messages.
