@@ -69,3 +69,56 @@ test "an unknown word or a bad name is refused, with what's allowed" {
   expect complaint("drop votes").contains("all, request, pre-prepare")
   expect complaint("{each("r1", "to", "", "ann lee")}: close 1").contains("a client's name")
 }
+
+type Line = blank | comment | request | fault
+
+// All that Unicode counts as the end of a line, and so an editor may show as one.
+table Ending          | text: Str {
+  lf                  | "\n"
+  cr_lf               | "\r\n"
+  cr                  | "\r"
+  vertical_tab        | "\u{b}"
+  form_feed           | "\u{c}"
+  next_line           | "\u{85}"
+  line_separator      | "\u{2028}"
+  paragraph_separator | "\u{2029}"
+}
+
+test "however its lines end, a script is read as it looks, or refused" (lines: List<(Line, Bool)>) {
+  ending = each(Ending.all)
+  var script = "", steps = List<Step>()
+  for (line, ends_with_lf) in lines {
+    match line {
+      :blank => script.add(" ")
+      :comment => script.add("# a note")
+      :request => {
+        script.add("ann: open A")
+        steps.push(:ask("ann", :open("A")))
+      }
+      :fault => {
+        script.add("loss 5")
+        steps.push(:loss(5))
+      }
+    }
+
+    script.add(if ends_with_lf { "\n" } else { ending.text })
+    parsed = parse(script) catch error {
+      expect ending is not :lf | :cr_lf
+      expect error.message == "a line can't hold control characters"
+      return
+    }
+
+    expect parsed == steps
+  }
+}
+
+test "a comment refuses just the characters that a step does, in the same words" (drawn: Char) {
+  char = each(drawn, '\u{0}', '\t', '\r', '\u{1b}', '\u{7f}', '\u{85}', 'é', '\u{2028}', '\u{202e}')
+  if char == '\n' { return }
+  expect complaint("# a{char}b") == complaint("ann: open a{char}b")
+  expect complaint(" #{char}") == complaint("ann: open a{char}")
+}
+
+test "tabs, CR LF endings and blank space around a line are legal" {
+  expect parse(" \t# a\tnote \r\n\u{c}\n\r#\r\r\n\twait\t1 \r") == [:wait(1)]
+}
