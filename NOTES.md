@@ -30,6 +30,7 @@
 9. No version that's shown as against the evidence is ever entered.
 10. Unless output is lost, the exit code and the report's last line miss no divergence and no false
     answer, and make none up.
+11. No step is lost in a comment without a word: the script is played as it reads, or refused.
 
 ## Other rules that a user would notice
 - A script may have two or more liars. Nothing is promised then, and the report says so.
@@ -58,5 +59,4 @@
 - A backup ignores a proposal that's 64 or more positions past both its log and the view's plan. A
   primary stays within 32.
 - A `settle` that runs out of patience is noted in the timeline, and the script goes on.
-- A script's lines end at LF or CR LF. A comment runs to there, even past a lone CR.
 - A script with a mistake isn't played at all.

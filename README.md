@@ -59,6 +59,10 @@ A script has one step on each line, and a line that starts with `#` is a comment
 `r0` to `r3`, and they take turns as primary, from `r0` in view 0. A NODE is a replica or a client.
 Time only passes in `wait` and `settle`, and every script ends by settling.
 
+Lines end at LF or CR LF, and may have tabs, and blank space around them. Inside a step or a comment,
+any other control character is refused, such as a lone CR. So are Unicode's line and paragraph
+separators, and its marks that change the direction of text.
+
 | Step | What it does |
 |-|-|
 | `ann: open TITLE`, `ann: assign 1 bo`, `ann: close 1` | A client makes a request, once its earlier ones are answered. |

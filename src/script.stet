@@ -17,7 +17,6 @@ pub fn parse(script: Str) -> List<Step> {
   clients = Set.of(lines.filter_map(line => as_request(line).map(((name, _)) => Text(name))))
   var steps = List<Step>()
   for index, line in lines {
-    if line.is_empty() or line.starts_with("#") { continue }
     steps.append(parse_line(line, clients) catch mistake {
       fail Error { line_number: index + 1, message: mistake.message }
     })
@@ -33,10 +32,12 @@ fn as_request(line: Str) -> (Str, Str)? {
 }
 
 fn parse_line(line: Str, clients: Set<Text>) -> List<Step> {
+  // This covers comments too, where a character that looks like a line's end could hide a step.
   if line.char_list().any(char => char != '\t' and char.is_unsafe_to_print()) {
     fail Mistake { message: "a line can't hold control characters" }
   }
 
+  if line.is_empty() or line.starts_with("#") { return [] }
   if as_request(line) is some((name, rest)) { return [:ask(client_name(name), operation(rest))] }
   words = line.words().list()
   match words {
