@@ -37,6 +37,18 @@ test "each version of a view is shown once, and named by those who check it" wit
   })
 }
 
+test "a reply that no honest replica has executed is unconfirmed, and not false" with scenarios {
+  (name, options, exit_code) = each(
+    ("unconfirmed", "--patience 30", u8(1)),
+    ("four-liars", "", u8(1)),
+    ("mixed-verdict", "--patience 15", u8(4)),
+  )
+  with_tool(() => {
+    expect run_command(options, input: sample("{name}.txt"))
+      == CommandResult { exit_code, stdout: sample("{name}.out") }
+  })
+}
+
 test "a seed repeats its run, and another seed gives another" with scenarios {
   with_tool(() => {
     first = run_command("in --seed 5")

@@ -1,0 +1,5 @@
+# Two liars answer ann, and no honest replica gets to execute her request. Use --patience 30.
+lie r0 bad-plan
+lie r1 bad-plan
+drop commit to r2 r3
+ann: open A
