@@ -144,18 +144,32 @@ test "a vote, a view change or a reply counts only if the replica that it names 
   }
 }
 
+// These replicas count as liars, but only the network does anything wrong.
+fn script_with_no_lie(seed: u64, liars: [ReplicaId]) -> List<Step> {
+  var steps = List<Step>()
+  for liar in liars {
+    steps.extend([:lie(Tactic { liar, lie: :silent }), :behave(liar)])
+  }
+
+  steps + script_of_many_liars(seed).filter(step => step is not :lie(_))
+}
+
+test "liars that told no lie are never found to have done harm, wherever the run stops" (
+  seed: u64,
+) {
+  set_time_limit(120s)
+  var rng = random.new(seed)
+  steps = script_with_no_lie(seed, rng.sample(ReplicaId.all, each(1..=4)))
+  expect Audit.of(play(steps, Settings { seed, patience: u32(rng.below(30)) })).is_safe()
+}
+
 test "once a run has settled, the answers of liars that told no lie are found to be true" (
   seed: u64,
 ) {
   set_time_limit(120s)
   var rng = random.new(seed)
   liars = rng.sample(ReplicaId.all, rng.between(1, 3))
-  var steps = List<Step>()
-  for liar in liars {
-    steps.extend([:lie(Tactic { liar, lie: :silent }), :behave(liar)])
-  }
-
-  steps.extend(script_of_many_liars(seed).filter(step => step is not :lie(_)))
+  var steps = script_with_no_lie(seed, liars)
 
   // The liars get a head start on the last request.
   honest = ReplicaId.all.filter(id => not liars.has(id)).map(id => Address.replica(id))

@@ -179,3 +179,48 @@ test "the log and tickets that are shown are those of the honest replica that go
     "  1  trouble (open, unassigned)",
   ]
 }
+
+// r0 and r1 may give false replies or split the others, which then stop hearing commits in turn.
+fn run_with_two_liars(seed: u64) -> Simulation {
+  var rng = random.new(seed)
+  honest: List<Address> = [:replica(:r2), :replica(:r3)]
+  lie = [Lie.false_reply, :equivocate, :bad_plan][rng.below(3)]
+  audience = if lie == :equivocate { rng.sample(honest, 1) } else { [] }
+  var steps = [ReplicaId.r0, :r1].map(liar => Step.lie(Tactic { liar, lie, audience }))
+  steps.push(:drop(Filter { from: honest, to: honest }))
+  for _ in 0..12 {
+    steps.push(match rng.below(8) {
+      0..=3 => :ask(["ann", "bo", "cy"][rng.below(3)], :open("trouble"))
+      4 => :drop(Filter { kind: :commit, to: rng.sample(honest, rng.between(1, 2)) })
+      else => :wait(u32(rng.below(15)))
+    })
+  }
+
+  play(steps, Settings { seed, patience: u32(rng.below(15)) })
+}
+
+test "the verdict lists the contradicted replies, the unconfirmed ones, and then what's unanswered" (
+  seed: u64,
+) {
+  set_time_limit(120s)
+  run = run_with_two_liars(seed)
+  var fooled = List<Text>(), unconfirmed = List<Text>()
+  for record in run.timeline {
+    :event(_, :accepted(answer)) = record.happening else continue
+    outcomes = [ReplicaId.r2, :r3].filter_map(
+      id => run.replica(id).service.state.outcomes.get(answer.request)
+    )
+    what = "\"{outcome_text(answer.outcome)}\" was accepted for {request_text(answer.request)}"
+    if outcomes.any(outcome => outcome != answer.outcome) { fooled.push("FOOLED: {what}") }
+    if outcomes.is_empty() { unconfirmed.push("UNCONFIRMED: {what}") }
+  }
+
+  audit = Audit.of(run)
+  var expected = fooled + unconfirmed
+  is_all_clear = expected.is_empty() and audit.divergence is none
+  for request in audit.unanswered { expected.push("UNANSWERED: {request_text(request)}") }
+  if is_all_clear { expected.push(all_clear) }
+
+  // The counts and the warning take two lines, and a divergence three more.
+  expect verdict(run, audit)[if audit.divergence is none { 2 } else { 5 }..] == expected
+}
