@@ -4,13 +4,10 @@
 1. Should a run that did harm exit with 4 even if its report was lost? Today it exits with 3, as in
    `tmp/main scenarios/two-liars.txt > /dev/full`, so a caller knows that the report is incomplete,
    but not that there was harm.
-2. Should an answer that no honest replica ever executes count as false? Today it's FOOLED, with exit
-   code 4, even if it's right. That takes two liars and honest replicas that can't catch up, or four
-   liars. The alternative is a verdict of its own, such as UNCONFIRMED.
-3. Will these rules ever run on a network that can lose what a replica sends to itself? Today no
+2. Will these rules ever run on a network that can lose what a replica sends to itself? Today no
    script can, and replicas rely on it: with such losses they can stall for good, though they still
    agree. The alternative is for a replica to handle its own messages without sending them.
-4. Should a long queue be able to unseat an honest primary? Today 1,000 clients under `delay 1 10` can
+3. Should a long queue be able to unseat an honest primary? Today 1,000 clients under `delay 1 10` can
    make a backup leave because "a request is being passed over", though none is. Everything is still
    answered. The alternative is a longer allowance, which a censoring primary would get too.
 
@@ -31,11 +28,12 @@
 10. Unless output is lost, the exit code and the report's last line miss no divergence and no false
     answer, and make none up.
 11. No step is lost in a comment without a word: the script is played as it reads, or refused.
+12. Unless output is lost, a run exits with 0 only if every accepted reply is one that an honest
+    replica has and none contradicts.
+13. With at most one liar, no reply is ever FOOLED or UNCONFIRMED.
 
 ## Other rules that a user would notice
 - A script may have two or more liars. Nothing is promised then, and the report says so.
-- An accepted reply counts as false if, when the run ends, no honest replica has that outcome for the
-  request, or one has another.
 - If output is lost, the exit code is 3, whatever happened in the run.
 - Clients are honest.
 - What a replica sends to itself arrives at once, and is never lost or dropped.

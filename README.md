@@ -25,11 +25,23 @@ Each script in scenarios/ has its report beside it. `--seed` picks the network's
 and the same seed gives the same run. `--trace` prints every message. `--patience` says how many
 ticks to wait for progress, which is 10,000 by default. Raise it for a very slow network.
 
-The exit code is 0 if every request was answered, 1 if some weren't, 2 for bad input, 3 if output was
-lost, and 4 if replicas diverged or a client was fooled, which takes two liars. Everything is kept in
-memory: 100,000 requests take about 6 seconds and 1.2 GB. Time grows with the square of the number of
-clients, and 8,000 take about 3 seconds. Each view change takes time in proportion to the log, and so
-does each new view that a liar resends.
+An accepted reply is FOOLED if, when the run ends, an honest replica has another outcome for that
+request. It's UNCONFIRMED if no honest replica has executed the request, or there are none. An
+unconfirmed reply may be right or wrong. Either takes at least two liars. The report ends with any
+divergence, then the FOOLED replies, then the UNCONFIRMED ones, each in the order accepted, and then
+the UNANSWERED requests.
+
+| Exit code | Meaning |
+|-|-|
+| 0 | Every request was answered, the honest replicas agree, and every accepted reply is true. |
+| 1 | A request is UNANSWERED or a reply is UNCONFIRMED, and nothing is DIVERGED or FOOLED. |
+| 2 | The input is bad. |
+| 3 | Output was lost. |
+| 4 | Honest replicas DIVERGED, or a client was FOOLED. |
+
+Everything is kept in memory: 100,000 requests take about 6 seconds and 1.2 GB. Time grows with the
+square of the number of clients, and 8,000 take about 3 seconds. Each view change takes time in
+proportion to the log, and so does each new view that a liar resends.
 
 ## Versions of a view
 
@@ -142,14 +154,17 @@ about steps that finish, so they don't rule out a panic or a stall.
 
 **The verdict** (src/audit.stet, src/main.stet)
 - The audit finds a divergence just when two honest replicas differ, and names the earliest. It lists
-  every false answer and every unanswered request, and no others. An answer counts as false if no
-  honest replica has it. That a run waits for them to catch up is only tested.
+  every false answer, every unconfirmed one and every unanswered request, and no others. That a run
+  waits for the honest replicas to catch up is only tested.
 - All of a UTF-8 script goes to the parser, and if that accepts it, just its steps go to the
   simulator. Unless output is lost, the exit code is then 4 if there was a divergence or a false
-  answer, or else 1 if a request wasn't answered, and otherwise 0. There's no such harm with at most
-  one liar (`harm_takes_two_liars`).
+  answer, or else 1 if an answer is unconfirmed or a request wasn't answered, and otherwise 0. It's 0
+  only if every accepted reply is one that an honest replica has and none contradicts.
+- With at most one liar, there's no divergence, and no answer is false or unconfirmed
+  (`harm_takes_two_liars`).
 - Unless output is lost, the whole report is printed, and its last line says that all is well just
-  when there was no harm. The DIVERGED, FOOLED and UNANSWERED lines are only tested.
+  when there's no divergence, and no answer is false or unconfirmed. The DIVERGED, FOOLED, UNCONFIRMED
+  and UNANSWERED lines, and their order, are only tested.
 
 ## What's only tested
 

@@ -8,7 +8,12 @@ import ./tracker { Outcome }
 
 pub data Divergence { position: Position, first: ReplicaId, second: ReplicaId }
 
-pub data Audit { divergence: Divergence?, false_answers: List<Answer>, unanswered: List<Request> }
+pub data Audit {
+  divergence: Divergence?,
+  false_answers: List<Answer>,
+  unconfirmed: List<Answer>,
+  unanswered: List<Request>,
+}
 
 // Both replicas are honest, and they executed different entries at this position.
 pub spec fn differ(cluster: Cluster, a: ReplicaId, b: ReplicaId, position: Position) -> Bool {
@@ -21,14 +26,16 @@ pub spec fn differ(cluster: Cluster, a: ReplicaId, b: ReplicaId, position: Posit
     and first[position].entry != second[position].entry
 }
 
-// No honest replica has this outcome for the request, or one has another.
+// An honest replica has another outcome for the request.
 pub spec fn is_false(cluster: Cluster, answer: Answer) -> Bool {
-  (every id: ReplicaId {
-    honest_outcome(cluster, id, answer.request) != answer.outcome
-  })
-    or any id: ReplicaId {
-      honest_outcome(cluster, id, answer.request) is some(other) and other != answer.outcome
-    }
+  any id: ReplicaId {
+    honest_outcome(cluster, id, answer.request) is some(other) and other != answer.outcome
+  }
+}
+
+// No honest replica has executed the request, so the answer may be right or wrong.
+pub spec fn is_unconfirmed(cluster: Cluster, answer: Answer) -> Bool {
+  every id: ReplicaId { honest_outcome(cluster, id, answer.request) is none }
 }
 
 spec fn honest_outcome(cluster: Cluster, id: ReplicaId, request: Request) -> Outcome? {
@@ -41,9 +48,14 @@ pub spec fn is_unharmed(cluster: Cluster) -> Bool {
     and every answer in cluster.answers { not is_false(cluster, answer) }
 }
 
+pub spec fn has_unconfirmed(cluster: Cluster) -> Bool {
+  any answer in cluster.answers { is_unconfirmed(cluster, answer) }
+}
+
 pub proof fn harm_takes_two_liars(cluster: Cluster) {
   require cluster.liars.size <= 1
   claim is_unharmed(cluster)
+  claim not has_unconfirmed(cluster)
 
   suspect = cluster.liars.first() else ReplicaId.r0
   prove every a: ReplicaId, b: ReplicaId, position: Position {
@@ -52,13 +64,16 @@ pub proof fn harm_takes_two_liars(cluster: Cluster) {
     if differ(cluster, a, b, position) { replicas_agree(cluster, suspect, a, b, position) }
   }
 
-  prove every answer in cluster.answers { not is_false(cluster, answer) } by {
+  prove every answer in cluster.answers {
+    not is_false(cluster, answer) and not is_unconfirmed(cluster, answer)
+  } by {
     answers_are_true(cluster, suspect, answer)
   }
 }
 
 pub fn Audit.of(run: Simulation) -> Audit {
   claim result.is_safe() == is_unharmed(run.cluster)
+  claim result.unconfirmed.is_empty() == not has_unconfirmed(run.cluster)
 
   // The divergence that it names is real, and there's none before it.
   claim if result.divergence is some(found) {
@@ -71,13 +86,21 @@ pub fn Audit.of(run: Simulation) -> Audit {
     }
   }
 
-  // It lists every false answer and every unanswered request, and no others.
+  // It lists every false answer, every unconfirmed one and every unanswered request, and no others.
   claim every answer in run.cluster.answers {
     if is_false(run.cluster, answer) { result.false_answers.has(answer) }
   }
 
   claim every answer in result.false_answers {
     run.cluster.answers.has(answer) and is_false(run.cluster, answer)
+  }
+
+  claim every answer in run.cluster.answers {
+    if is_unconfirmed(run.cluster, answer) { result.unconfirmed.has(answer) }
+  }
+
+  claim every answer in result.unconfirmed {
+    run.cluster.answers.has(answer) and is_unconfirmed(run.cluster, answer)
   }
 
   claim every request: Request {
@@ -87,7 +110,8 @@ pub fn Audit.of(run: Simulation) -> Audit {
 
   Audit {
     divergence: earliest_divergence(run),
-    false_answers: run.cluster.answers.filter(answer => not is_true(run, answer)),
+    false_answers: run.cluster.answers.filter(answer => is_contradicted(run, answer)),
+    unconfirmed: run.cluster.answers.filter(answer => not can_be_checked(run, answer)),
     unanswered: run.cluster.clients.values()
       .flat_map(client => copy client.requests[client.answered..]),
   }
@@ -117,22 +141,17 @@ fn earliest_divergence(run: Simulation) -> Divergence? {
   none
 }
 
-// Some honest replica has this outcome for the request, and none has another.
-fn is_true(run: Simulation, answer: Answer) -> Bool {
-  claim result == not is_false(run.cluster, answer)
+fn is_contradicted(run: Simulation, answer: Answer) -> Bool {
+  claim result == is_false(run.cluster, answer)
 
-  outcomes =
-    run.honest_ids().filter_map(id => run.replica(id).service.state.outcomes.get(answer.request))
-  prove every id: ReplicaId {
-    if honest_outcome(run.cluster, id, answer.request) is some(outcome) {
-      run.honest_ids().has(id) and outcomes.has(outcome)
-    }
-  }
+  run.honest_ids().any(id => {
+    run.replica(id).service.state.outcomes.get(answer.request) is some(outcome)
+      and outcome != answer.outcome
+  })
+}
 
-  prove every outcome in outcomes {
-    any id: ReplicaId { honest_outcome(run.cluster, id, answer.request) == outcome }
-  }
+fn can_be_checked(run: Simulation, answer: Answer) -> Bool {
+  claim result == not is_unconfirmed(run.cluster, answer)
 
-  prove outcomes.is_empty() or outcomes.has(outcomes[0])
-  not outcomes.is_empty() and outcomes.all(outcome => outcome == answer.outcome)
+  run.honest_ids().any(id => run.replica(id).service.state.outcomes.has(answer.request))
 }

@@ -7,6 +7,7 @@ import ./simulation { Settings, Step, play }
 import ./tracker { Operation, Outcome }
 
 const names: List<Text> = ["ann", "bo", "cy"]
+const clean = Audit { divergence: none, false_answers: [], unconfirmed: [], unanswered: [] }
 
 fn some_nodes(edit rng: random.Rng) -> List<Address> {
   if rng.chance(0.3) { return [] }
@@ -61,7 +62,7 @@ fn check_random_script(seed: u64, liar: ReplicaId) {
   var rng = random.new(seed)
   steps = List.filled_by(40, _ => random_step(edit rng, liar))
   run = play(steps + [:heal], Settings { seed })
-  expect Audit.of(run) == Audit { divergence: none, false_answers: [], unanswered: [] }
+  expect Audit.of(run) == clean
   expect run.timeline.all(record => record.happening is not :gave_up)
 
   asked = steps.count(step => step is :ask(_, _))
@@ -175,8 +176,7 @@ test "once a run has settled, the answers of liars that told no lie are found to
   honest = ReplicaId.all.filter(id => not liars.has(id)).map(id => Address.replica(id))
   steps.extend([:heal, :settle, :drop(Filter { kind: :commit, to: honest })])
   steps.extend([:ask("ann", :close(1)), :wait(u32(rng.below(40))), :heal])
-  expect Audit.of(play(steps, Settings { seed }))
-    == Audit { divergence: none, false_answers: [], unanswered: [] }
+  expect Audit.of(play(steps, Settings { seed })) == clean
 }
 
 fn both_lie(lie: Lie, audience: [Address]) -> List<Step> {
@@ -211,5 +211,5 @@ test "a true answer isn't called false because the liars gave it first" {
   rest: List<Step> = [:delay(Delay { least: 1, most: 9 }), :ask("ann", :open("trouble"))]
   run = play(both_lie(:bad_plan, []) + rest, Settings { seed: 528 })
   expect run.cluster.answers is [Answer { outcome: :opened(1), first: :r0, second: :r1, .. }]
-  expect Audit.of(run).is_safe()
+  expect Audit.of(run) == clean
 }

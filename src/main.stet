@@ -2,13 +2,13 @@
 import cli
 import io
 import system
-import ./audit { Audit, is_unharmed }
+import ./audit { Audit, has_unconfirmed, is_unharmed }
 import ./authorship { is_made }
 import ./cluster { Cluster, is_answered }
 import ./report
 import ./script
 import ./simulation { Settings }
-import ./protocol { Request }
+import ./protocol { ReplicaId, Request }
 
 // Plays a script of requests, lies and network faults on four PBFT replicas of a ticket tracker.
 data Options {
@@ -22,7 +22,7 @@ Options is cli.Cli { script as "SCRIPT" }
 
 table Exit    | code: u8 {
   served      | 0
-  unanswered  | 1
+  unfinished  | 1
   bad_input   | 2
   lost_output | 3
   harm_done   | 4
@@ -35,7 +35,23 @@ spec fn code_owed(cluster: Cluster) -> u8 {
     if is_made(cluster.clients, request) { is_answered(cluster.answers, request) }
   }
 
-  if is_served { 0 } else { 1 }
+  if is_served and not has_unconfirmed(cluster) { 0 } else { 1 }
+}
+
+// An honest replica has each accepted reply, and none has another. This is kept apart from the
+// audit's terms, so that a slip in those can't make it true.
+spec fn has_only_true_answers(cluster: Cluster) -> Bool {
+  every answer in cluster.answers {
+    (any id: ReplicaId {
+      not cluster.liars.has(id)
+        and cluster.replicas[Int(id)].service.state.outcomes.get(answer.request) == answer.outcome
+    })
+      and every id: ReplicaId {
+        if cluster.replicas[Int(id)].service.state.outcomes.get(answer.request) is some(outcome) {
+          cluster.liars.has(id) or outcome == answer.outcome
+        }
+      }
+  }
 }
 
 fn main() -> u8 {
@@ -53,6 +69,7 @@ fn main() -> u8 {
 
   // Unless the report was lost, the exit code says how the run really ended.
   claim every simulation.play returned run { result == 3 or result == code_owed(run.cluster) }
+  claim every simulation.play returned run { result != 0 or has_only_true_answers(run.cluster) }
   claim (result == 2) == (simulation.play never called)
   claim (result == 3) == (io.with_stdout failed _)
 
@@ -61,6 +78,7 @@ fn main() -> u8 {
     last simulation.play returned played
       and identical(played, run)
       and findings.is_safe() == is_unharmed(run.cluster)
+      and findings.unconfirmed.is_empty() == not has_unconfirmed(run.cluster)
   }
 
   claim every report.render returned rendered { result == 3 or io.printed() == rendered.bytes }
@@ -93,7 +111,11 @@ fn main() -> u8 {
 
 fn exit_for(findings: Audit) -> Exit {
   if not findings.is_safe() { return :harm_done }
-  if findings.unanswered.is_empty() { :served } else { :unanswered }
+  if findings.unconfirmed.is_empty() and findings.unanswered.is_empty() {
+    :served
+  } else {
+    :unfinished
+  }
 }
 
 fn stop(exit: Exit, message: Str) -> u8 {

@@ -1,5 +1,6 @@
 // Puts a run into words: what happened when, where it ended, and whether any harm was done.
 import ./audit { Audit }
+import ./client { Answer }
 import ./evidence { NewView, latest_ballots }
 import ./messages { Address, Envelope, Event, Message }
 import ./network { kind_of }
@@ -145,7 +146,7 @@ fn state(run: Simulation) -> List<Text> {
 }
 
 fn verdict(run: Simulation, audit: Audit) -> List<Text> {
-  claim (result.last() == all_clear) == audit.is_safe()
+  claim (result.last() == all_clear) == (audit.is_safe() and audit.unconfirmed.is_empty())
 
   forged = run.forgeries.values().sum()
   var lines: List<Text> = [
@@ -163,21 +164,16 @@ fn verdict(run: Simulation, audit: Audit) -> List<Text> {
     }
   }
 
-  for answer in audit.false_answers {
-    lines.push(
-      "FOOLED: \"{outcome_text(answer.outcome)}\" was accepted for {request_text(answer.request)}"
-    )
-  }
-
-  for request in audit.unanswered {
-    invariant audit.is_safe() or lines.last() != all_clear
-
-    lines.push("UNANSWERED: {request_text(request)}")
-  }
-
-  if audit.is_safe() { lines.push(all_clear) }
+  lines += audit.false_answers.map(answer => "FOOLED: {acceptance_text(answer)}")
+  lines += audit.unconfirmed.map(answer => "UNCONFIRMED: {acceptance_text(answer)}")
+  lines += audit.unanswered.map(request => "UNANSWERED: {request_text(request)}")
+  if audit.is_safe() and audit.unconfirmed.is_empty() { lines.push(all_clear) }
 
   lines
+}
+
+fn acceptance_text(answer: Answer) -> Text {
+  "\"{outcome_text(answer.outcome)}\" was accepted for {request_text(answer.request)}"
 }
 
 fn envelope_text(envelope: Envelope) -> Text {
