@@ -144,6 +144,12 @@ about steps that finish, so they don't rule out a panic or a stall.
   has no position that the report counts as against the evidence (src/report.stet). Printing them is
   only tested.
 
+**Timeouts** (`Replica.tick`)
+- While a replica is owed progress, its two timers count each tick. A tick makes it leave view v just
+  when it has executed nothing for 40 × (v + 1) ticks, or its oldest request has waited that long plus
+  a tick for each pending request, however large v is. When the timers run, and when they start
+  afresh, is only tested.
+
 **The tracker** (src/tracker.stet, src/service.stet)
 - An open adds one unassigned ticket, with the next number. An assign or a close is refused just when
   its ticket is missing or closed, and otherwise changes only that field of that ticket. The answer
@@ -173,7 +179,7 @@ about steps that finish, so they don't rule out a panic or a stall.
   compare the answers with a plain model. It relies on a replica's always hearing itself.
 - That a liar can't crash a replica. Besides the scripted lies, one test has a liar make up its own
   messages, with extreme numbers, while the rest arrive in a random order.
-- The timeouts and the window, and that resending stays cheap after a long log (test/resending.sh).
+- The window, and that resending stays cheap after a long log (test/resending.sh).
 - That the report shows each version once, when it's first sent, and that a line which enters or
   rejects a view names the version that the replica checked. Random view changes with one or two liars
   compare the printed lines with the traced messages.

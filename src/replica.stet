@@ -105,6 +105,17 @@ pub fn Replica.receive(edit self, from: Address, message: Message, edit out: Out
 
 // Tells the replica that one tick has passed.
 pub fn Replica.tick(edit self, edit out: Outbox) {
+  // The 40 is written out, so that a slip in `base_timeout` can't change it here too.
+  spec timeout = 40 * (old @voter.view + 1)
+  spec is_overdue = (old self).is_owed_progress()
+    and (old @ticks_stalled + 1 >= timeout or old @ticks_waited + 1 >= timeout + old @pending.size)
+
+  // It leaves a view just when that view's time is up, and until then it counts each tick once.
+  claim @voter.view == if is_overdue { old @voter.view + 1 } else { old @voter.view }
+  claim if (old self).is_owed_progress() and not is_overdue {
+    @ticks_stalled == old @ticks_stalled + 1 and @ticks_waited == old @ticks_waited + 1
+  }
+
   @age += 1
   if @age % status_interval == 0 { @send_status(edit out) }
   @watch_primary(edit out)

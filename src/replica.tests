@@ -186,6 +186,20 @@ test "a new primary gets a whole timeout, however long its view took to arrive" 
   expect backup.view_after(3 * base_timeout - 1) == 2 and backup.view_after(1) == 3
 }
 
+test "view v gets 40 × (v + 1) ticks to arrive, and as many to make progress" (round: u8) {
+  view = 4 * Int(round) + each(2, 3, 4)
+  evidence = [ReplicaId.r0, :r2, :r3].map(id => leaving(id, view))
+  var backup = Replica(:r1)
+  _ = backup.feed([:request(opening(0))])
+  _ = backup.feed(evidence.map(change => Message.view_change(Frozen.of(change))))
+  if each(false, true) {
+    _ = backup.feed([:new_view(Frozen.of(NewView { view, evidence, plan: [] }))], primary_of(view))
+    expect backup.voter.is_active()
+  }
+
+  expect backup.view_after(40 * (view + 1) - 1) == view and backup.view_after(1) == view + 1
+}
+
 test "the window starts where the plan ends, for a proposal that's early or on time" {
   prepared = ballot_for(0, 99)
   evidence = [ReplicaId.r0, :r2, :r3].map(id => leaving(id, 2, [prepared]))

@@ -3,10 +3,13 @@ part of replica
 
 const base_timeout = 40
 
+// A replica that left alone mustn't time out again, or the others could never catch up with it.
+fn Replica.is_owed_progress(self) -> Bool {
+  if @voter.is_active() { not @waiting.is_empty() } else { @has_quorum_left() }
+}
+
 fn Replica.watch_primary(edit self, edit out: Outbox) {
-  // A replica that left alone mustn't time out again, or the others could never catch up with it.
-  is_owed_progress = if @voter.is_active() { not @waiting.is_empty() } else { @has_quorum_left() }
-  if not is_owed_progress { return }
+  if not @is_owed_progress() { return }
 
   // Each view gets longer than the last, so that one is long enough however slow the network is.
   timeout = base_timeout * (@voter.view + 1)
