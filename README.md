@@ -79,7 +79,7 @@ separators, and its marks that change the direction of text.
 |-|-|
 | `ann: open TITLE`, `ann: assign 1 bo`, `ann: close 1` | A client makes a request, once its earlier ones are answered. |
 | `lie REPLICA LIE [to NODE...]` | The replica starts this lie, to those nodes or to everyone. Lies add up, in any order. |
-| `behave REPLICA` | It stops lying. |
+| `behave REPLICA` | It stops lying. Any other liar goes on. |
 | `drop KIND [from NODE...] [to NODE...]` | The network drops these messages. KIND is `all`, `request`, `pre-prepare`, `prepare`, `commit`, `view-change`, `new-view`, `reply` or `status`. |
 | `cut NODE` | It drops all that goes to or from the node. |
 | `loss PERCENT` | It loses messages at random. |
@@ -149,6 +149,10 @@ about steps that finish, so they don't rule out a panic or a stall.
   when it has executed nothing for 40 × (v + 1) ticks, or its oldest request has waited that long plus
   a tick for each pending request, however large v is. When the timers run, and when they start
   afresh, is only tested.
+
+**Scripted lies** (`Simulation.perform`)
+- A lie stays in force from its `lie` step until a `behave` for that same replica, and no other step
+  ends it. What a lie that's in force does to messages is only tested.
 
 **The tracker** (src/tracker.stet, src/service.stet)
 - An open adds one unassigned ticket, with the next number. An assign or a close is refused just when

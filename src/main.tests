@@ -13,7 +13,8 @@ fn with_tool(scene: fn()) {
 }
 
 test "each scenario prints its report" with scenarios {
-  name = each("two-stories", "bad-plan", "gap", "forger", "two-liars", "slow-network")
+  name =
+    each("two-stories", "bad-plan", "gap", "forger", "two-liars", "slow-network", "one-behaves")
   exit_code: u8 = if name == "two-liars" { 4 } else { 0 }
   with_tool(() => {
     expect run_command("", input: sample("{name}.txt"))

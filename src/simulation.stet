@@ -82,6 +82,18 @@ pub fn Simulation.honest_ids(self) -> List<ReplicaId> {
 pub fn Simulation.replica(self, id: ReplicaId) -> read Replica { @cluster.replicas[Int(id)] }
 
 fn Simulation.perform(edit self, step: Step) {
+  // A lie lasts from its `lie` step until its own replica behaves.
+  claim every tactic: Tactic {
+    @adversary.tactics.has(tactic)
+      == (step == :lie(tactic)
+        or ((old @adversary.tactics).has(tactic) and step != :behave(tactic.liar)))
+  }
+
+  // Neither step changes anything else, such as the network's faults.
+  claim if step is :lie(_) | :behave(_) {
+    identical(self, Simulation { ..old self, adversary: @adversary })
+  }
+
   match step {
     :ask(client, operation) => @dispatch(@cluster.ask(client, operation))
     :lie(tactic) => @adversary.tactics.push_unique(tactic)

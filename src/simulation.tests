@@ -182,3 +182,12 @@ test "a client that hears only from a forger accepts nothing" {
   alone = [lies(:r3, :false_reply)] + steps
   expect play(each(fellows, alone), Settings { patience: 100 }).outcomes() == []
 }
+
+test "behave takes back all of that replica's lies, and nobody else's" (
+  told: List<(ReplicaId, Lie, List<ReplicaId>)>,
+  reformed: ReplicaId,
+) {
+  all = told.map(((liar, lie, audience)) => lies(liar, lie, audience))
+  others = all.filter(step => step is :lie(tactic) and tactic.liar != reformed)
+  expect play(all + [:behave(reformed)]).adversary.tactics == play(others).adversary.tactics
+}
