@@ -23,7 +23,9 @@ Here's part of what `tmp/main scenarios/bad-plan.txt` prints:
 
 Each script in scenarios/ has its report beside it. `--seed` picks the network's delays and losses,
 and the same seed gives the same run. `--trace` prints every message. `--patience` says how many
-ticks to wait for progress, which is 10,000 by default. Raise it for a very slow network.
+ticks to wait for progress, which is 10,000 by default. Raise it for a very slow network. Progress is
+a client accepting a reply, or any honest replica executing a request that's new to it, and each starts
+the count afresh. A no-op, a repeat, a view change and whatever a liar executes don't count.
 
 An accepted reply is FOOLED if, when the run ends, an honest replica has another outcome for that
 request. It's UNCONFIRMED if no honest replica has executed the request, or there are none. An
@@ -183,6 +185,7 @@ about steps that finish, so they don't rule out a panic or a stall.
   compare the answers with a plain model. It relies on a replica's always hearing itself.
 - That a liar can't crash a replica. Besides the scripted lies, one test has a liar make up its own
   messages, with extreme numbers, while the rest arrive in a random order.
+- What counts as progress, and the tick at which a run gives up, against a plain model.
 - The window, and that resending stays cheap after a long log (test/resending.sh).
 - That the report shows each version once, when it's first sent, and that a line which enters or
   rejects a view names the version that the replica checked. Random view changes with one or two liars

@@ -80,6 +80,13 @@ test "a run that gives up lists what's unanswered, and exits with 1" with scenar
   })
 }
 
+test "executing a request buys time for its answer" with scenarios {
+  with_tool(() => {
+    expect run_command("--patience 35", input: sample("patience.txt"))
+      == CommandResult { exit_code: 0, stdout: sample("patience.out") }
+  })
+}
+
 test "an empty script, or one with no honest replica, still gets a report" with scenarios {
   script = each("", "lie r0 skip\nlie r1 skip\nlie r2 skip\nlie r3 skip\n")
   with_tool(() => {

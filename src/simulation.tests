@@ -1,6 +1,6 @@
 import ./adversary { Lie }
 import ./evidence { Flaw }
-import ./protocol { Entry }
+import ./protocol { Ballot, Entry, Request, commitment }
 import ./tracker { Outcome }
 
 fn opens(client: Str) -> Step { :ask(client, :open("{client}'s ticket")) }
@@ -190,4 +190,97 @@ test "behave takes back all of that replica's lies, and nobody else's" (
   all = told.map(((liar, lie, audience)) => lies(liar, lie, audience))
   others = all.filter(step => step is :lie(tactic) and tactic.liar != reformed)
   expect play(all + [:behave(reformed)]).adversary.tactics == play(others).adversary.tactics
+}
+
+// Takes the steps, and doesn't settle.
+fn start(steps: [Step], liars: [ReplicaId], settings: Settings) -> Simulation {
+  var run = Simulation { settings, cluster: Cluster(liars), network: Network(settings.seed) }
+  for step in steps { run.perform(step) }
+  run
+}
+
+// Returns the ticks at which a client accepts a reply, or an honest replica executes a request
+// that's new to it. This reads the timeline and the logs, and shares nothing with `progress`.
+fn ticks_of_progress(take run: Simulation, until: Tick) -> List<Int> {
+  var executed = Set<(ReplicaId, Request)>(), ticks = List<Int>()
+  while run.now < until {
+    run.advance()
+    for id in ReplicaId.all {
+      if run.cluster.liars.has(id) { continue }
+      for entry in run.entries(id) {
+        if entry is :request(request) and executed.add((id, request)) { ticks.push_unique(run.now) }
+      }
+    }
+  }
+
+  for record in run.timeline {
+    if record.happening is :event(_, :accepted(_)) { ticks.push_unique(record.tick) }
+  }
+
+  ticks.sorted()
+}
+
+// Tries a patience that just bridges each pause in progress, and one that's a tick too short.
+fn check_patience(script: [Step], liars: [ReplicaId], seed: u64) {
+  // Nobody hears zoe, so the run can only end by giving up.
+  steps = [Step.drop(Filter { from: [:client("zoe")] }), opens("zoe")] + script
+  ticks = [0] + ticks_of_progress(start(steps, liars, Settings { seed }), until: 600)
+  var patiences = Set.of([0, 100])
+  for at in 1..ticks.size {
+    pause = ticks[at] - ticks[at - 1]
+    patiences.extend([pause - 1, pause])
+  }
+
+  for patience in patiences {
+    var deadline = patience
+    for tick in ticks {
+      if tick <= deadline { deadline = tick + patience }
+    }
+
+    var run = start(steps, liars, Settings { seed, patience: u32(patience) })
+    run.settle()
+    expect run.has_given_up() and run.now == deadline
+  }
+}
+
+test "patience starts afresh just when a reply is accepted or an honest replica executes a request" (
+  seed: u64,
+  liars: Set<ReplicaId>,
+) {
+  set_time_limit(120s)
+  steps = [Step.delay(Delay { least: 1, most: 9 }), opens("ann"), :ask("ann", :close(9))]
+  check_patience(steps + [opens("bo")], liars.keys(), seed)
+}
+
+test "a replica that catches up late makes progress, unless it's a liar" {
+  late = each(ReplicaId.all)
+  steps: List<Step> = [
+    :delay(Delay { least: 1, most: 1 }),
+    :drop(Filter { kind: :commit, to: [:replica(late)] }),
+    opens("ann"),
+    :wait(8),
+    :heal,
+    :drop(Filter { kind: :request }),
+    opens("bo"),
+  ]
+
+  // It asks for the commits at tick 10, and has them at 12.
+  expect play(steps, Settings { patience: 20 }).now == 12 + 20
+  expect play([lies(late, :bad_plan)] + steps, Settings { patience: 20 }).now == 8 + 20
+}
+
+test "a no-op or a repeat isn't progress" {
+  request = Request { client: "ann", number: 0, operation: :close(1) }
+  entry = each(Entry.no_op, Entry.request(request))
+  liars = [ReplicaId.r0, :r1, :r2]
+  steps: List<Step> = [:ask("ann", :close(1)), :wait(50), :drop(Filter { kind: :request })]
+  var run = start(steps + [opens("bo")], liars, Settings { patience: 20 })
+  for liar in liars {
+    var out = Outbox { owner: :replica(liar) }
+    out.send(:replica(:r3), :vote(commitment(liar, Ballot { view: 0, position: 1, entry })))
+    run.dispatch(out)
+  }
+
+  run.settle()
+  expect run.entries(:r3) == [:request(request), entry] and run.now == 50 + 20
 }
