@@ -1,15 +1,7 @@
 # Notes
 
 ## Open questions about the spec
-1. Should a run that did harm exit with 4 even if its report was lost? Today it exits with 3, as in
-   `tmp/main scenarios/two-liars.txt > /dev/full`, so a caller knows that the report is incomplete,
-   but not that there was harm.
-2. Will these rules ever run on a network that can lose what a replica sends to itself? Today no
-   script can, and replicas rely on it: with such losses they can stall for good, though they still
-   agree. The alternative is for a replica to handle its own messages without sending them.
-3. Should a long queue be able to unseat an honest primary? Today 1,000 clients under `delay 1 10` can
-   make a backup leave because "a request is being passed over", though none is. Everything is still
-   answered. The alternative is a longer allowance, which a censoring primary would get too.
+None.
 
 ## Rules that must always hold
 1. With at most one liar, honest replicas never execute different requests at the same position.
@@ -31,12 +23,12 @@
 12. Unless output is lost, a run exits with 0 only if every accepted reply is one that an honest
     replica has and none contradicts.
 13. With at most one liar, no reply is ever FOOLED or UNCONFIRMED.
+14. A replica always hears itself, and no script can change that.
 
 ## Other rules that a user would notice
 - A script may have two or more liars. Nothing is promised then, and the report says so.
-- If output is lost, the exit code is 3, whatever happened in the run.
 - Clients are honest.
-- What a replica sends to itself arrives at once, and is never lost or dropped.
+- What a replica sends to itself arrives at once.
 - There are no checkpoints for now. Replicas keep all their votes, and a new view's plan starts from
   the first position.
 - A replica that any `lie` line names is a liar for the whole run. The report leaves out its state

@@ -38,12 +38,15 @@ the UNANSWERED requests.
 | 0 | Every request was answered, the honest replicas agree, and every accepted reply is true. |
 | 1 | A request is UNANSWERED or a reply is UNCONFIRMED, and nothing is DIVERGED or FOOLED. |
 | 2 | The input is bad. |
-| 3 | Output was lost. |
+| 3 | Output was lost, whatever happened in the run. |
 | 4 | Honest replicas DIVERGED, or a client was FOOLED. |
 
 Everything is kept in memory: 100,000 requests take about 6 seconds and 1.2 GB. Time grows with the
 square of the number of clients, and 8,000 take about 3 seconds. Each view change takes time in
 proportion to the log, and so does each new view that a liar resends.
+
+A long queue may unseat an honest primary, as 100 clients can under `delay 5 20`. So when a replica
+leaves because "a request is being passed over", that's a suspicion, and no proof of a lie.
 
 ## Versions of a view
 
@@ -182,7 +185,8 @@ about steps that finish, so they don't rule out a panic or a stall.
 
 - That anything gets done: requests are answered once the network heals, a primary that tells two
   stories is caught, and a replica that lags catches up. Random scripts with one liar try this, and
-  compare the answers with a plain model. It relies on a replica's always hearing itself.
+  compare the answers with a plain model. It relies on a replica's always hearing itself, which no
+  lie or network fault can change.
 - That a liar can't crash a replica. Besides the scripted lies, one test has a liar make up its own
   messages, with extreme numbers, while the rest arrive in a random order.
 - What counts as progress, and the tick at which a run gives up, against a plain model.
@@ -190,7 +194,8 @@ about steps that finish, so they don't rule out a panic or a stall.
 - That the report shows each version once, when it's first sent, and that a line which enters or
   rejects a view names the version that the replica checked. Random view changes with one or two liars
   compare the printed lines with the traced messages.
-- The simulated network, the lies, reading scripts and the rest of the report.
+- Reading scripts, and that no comment hides a step, whatever the lines end in.
+- The simulated network, the lies and the rest of the report.
 
 ## What's checked on every run
 

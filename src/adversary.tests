@@ -85,3 +85,20 @@ test "lies add up: each shows in what's sent, whatever the others and their orde
   planned: Entry = if lies.has(:bad_plan) { :no_op } else { ballot.entry }
   expect told(lies, announcing([witness, own], [ballot.entry])) == [announcing(evidence, [planned])]
 }
+
+test "no lie keeps a replica from hearing itself" (lies: List<Lie>, audience: List<ReplicaId>) {
+  var adversary = Adversary {
+    tactics: lies.map(lie => Tactic {
+      liar: :r1,
+      lie,
+      audience: audience.map(id => Address.replica(id)),
+    }),
+  }
+
+  var out = Outbox { owner: :replica(:r1) }
+  out.send(out.owner, :vote(Vote { sender: :r1, phase: :pre_prepare, ballot }))
+  out.send(out.owner, :view_change(Frozen.of(leaving(:r1, [ballot]))))
+  out.send(out.owner, announcing([leaving(:r1, [ballot])], [ballot.entry]))
+  expect adversary.intercept(out).envelopes == out.envelopes
+  expect not out.envelopes.any(envelope => adversary.is_ignoring(envelope))
+}

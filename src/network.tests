@@ -27,7 +27,7 @@ test "a filter drops only what matches all its parts" {
 
 test "a node always hears itself" {
   var network = Network(1)
-  network.loss = 100
+  if each(true, false) { network.loss = 100 } else { network.filters = [Filter {}] }
   expect not network.send(0, commit_from(:r0, :r1))
   expect network.send(0, commit_from(:r0, :r0)) and network.next_due(0) is not none
 }
