@@ -252,6 +252,11 @@ test "patience starts afresh just when a reply is accepted or an honest replica 
   check_patience(steps + [opens("bo")], liars.keys(), seed)
 }
 
+test "a view change isn't progress" {
+  dropped = each(Filter { from: [:replica(:r0)] }, Filter { kind: :commit })
+  check_patience([:drop(dropped), opens("ann")], [], 1)
+}
+
 test "a replica that catches up late makes progress, unless it's a liar" {
   late = each(ReplicaId.all)
   steps: List<Step> = [
