@@ -150,10 +150,10 @@ about steps that finish, so they don't rule out a panic or a stall.
   only tested.
 
 **Timeouts** (`Replica.tick`)
-- While a replica is owed progress, its two timers count each tick. A tick makes it leave view v just
-  when it has executed nothing for 40 × (v + 1) ticks, or its oldest request has waited that long plus
-  a tick for each pending request, however large v is. When the timers run, and when they start
-  afresh, is only tested.
+- A replica has one timer for how long it has executed nothing, and one for its oldest request. While
+  they run, they count each tick. A tick makes it leave view v just when the first reaches
+  40 × (v + 1), or the second reaches that plus the number of pending requests, however large v is.
+  When the timers run, and when they start afresh, is only tested.
 
 **Scripted lies** (`Simulation.perform`)
 - A lie stays in force from its `lie` step until a `behave` for that same replica, and no other step
