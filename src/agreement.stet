@@ -165,9 +165,11 @@ pub proof fn evidence_has_no_ties(liars: [ReplicaId], replicas: Replicas, new_vi
         if a.view == b.view and a.position == b.position { a.entry == b.entry }
       }
     } by {
-      // Each has a quorum behind it, and no two quorums back different entries in one view.
+      // Each has a quorum behind it.
       evidence_is_prepared(liars, replicas, new_view.view, new_view.evidence, a)
       evidence_is_prepared(liars, replicas, new_view.view, new_view.evidence, b)
+
+      // No two quorums back different entries in one view.
       one_story_per_view(liars, replicas, liars.first() else :r0, a, b)
     }
   }
