@@ -18,12 +18,15 @@ None.
    plan that it checked, under the version that the line names.
 9. No version that's shown as against the evidence is ever entered.
 10. Unless output is lost, the exit code and the report's last line miss no divergence and no false
-    answer, and make none up.
+    answer, and make none up. Expecting a false reply doesn't excuse it.
 11. No step is lost in a comment without a word: the script is played as it reads, or refused.
 12. Unless output is lost, a run exits with 0 only if every accepted reply is one that an honest
     replica has and none contradicts.
 13. With at most one liar, no reply is ever FOOLED or UNCONFIRMED.
 14. A replica always hears itself, and no script can change that.
+15. Expectations only watch: take them out, and the report is the same, apart from its UNMET lines.
+16. Exit code 0 means that every expectation was met in every run.
+17. A summary counts just what each of its seeds gives when played alone.
 
 ## Other rules that a user would notice
 - A script may have two or more liars. Nothing is promised then, and the report says so.
@@ -49,4 +52,10 @@ None.
 - A backup ignores a proposal that's 64 or more positions past both its log and the view's plan. A
   primary stays within 32.
 - A `settle` that runs out of patience is noted in the timeline, and the script goes on.
-- A script with a mistake isn't played at all.
+- A script with a mistake isn't played at all. If it has several, the earliest line is named. An
+  expectation of a liar is a mistake on its own line, wherever the `lie` line is.
+- An expectation at the end of a script is judged before the settling that ends every script. A
+  script whose last other step is `settle` doesn't settle again.
+- A number in an expectation is read as in any other step, so `01` is 1. An UNMET line repeats it as
+  it was written.
+- A client's name may hold `#`, so a request's number is what follows the last one.
