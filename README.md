@@ -30,16 +30,17 @@ the count afresh. A no-op, a repeat, a view change and whatever a liar executes 
 An accepted reply is FOOLED if, when the run ends, an honest replica has another outcome for that
 request. It's UNCONFIRMED if no honest replica has executed the request, or there are none. An
 unconfirmed reply may be right or wrong. Either takes at least two liars. The report ends with any
-divergence, then the FOOLED replies, then the UNCONFIRMED ones, each in the order accepted, and then
-the UNANSWERED requests.
+divergence, then the FOOLED replies, then the UNCONFIRMED ones, each in the order accepted, then the
+UNANSWERED requests, and then the UNMET expectations.
 
 | Exit code | Meaning |
 |-|-|
-| 0 | Every request was answered, the honest replicas agree, and every accepted reply is true. |
-| 1 | A request is UNANSWERED or a reply is UNCONFIRMED, and nothing is DIVERGED or FOOLED. |
+| 0 | Every request was answered, the honest replicas agree, every accepted reply is true, and every expectation was met. |
+| 1 | A request is UNANSWERED or a reply is UNCONFIRMED, and nothing is DIVERGED, FOOLED or UNMET. |
 | 2 | The input is bad. |
 | 3 | Output was lost, whatever happened in the run. |
 | 4 | Honest replicas DIVERGED, or a client was FOOLED. |
+| 5 | An expectation is UNMET, and nothing is DIVERGED or FOOLED. |
 
 Everything is kept in memory: 100,000 requests take about 6 seconds and 1.2 GB. Time grows with the
 square of the number of clients, and 8,000 take about 3 seconds. Each view change takes time in
@@ -105,6 +106,21 @@ separators, and its marks that change the direction of text.
 | `thin-evidence` | As new primary, counts one replica's evidence three times. |
 | `bad-plan` | As new primary, blanks the plan's last request, or pads a plan that has none. |
 | `forge` | Signs votes, replies and certificates in the others' names. The simulator refuses them. |
+
+## Expectations
+
+| Step | It's met if, at that moment |
+|-|-|
+| `expect r2 in view 1`, `expect r2 waiting for view 1` | The report's list of replicas would say so. |
+| `expect r2 executed 3` | r2 has executed exactly three positions, no-ops included. |
+
+An expectation is judged where it stands, and takes no time, so put a `settle` before one that's about
+how things end. Met or not, the script goes on. Each unmet one gets a line, in script order:
+
+    UNMET: line 5, tick 11: r2 in view 1 (found: in view 0)
+
+That makes the exit code 5, unless it's 4, and changes nothing else in the report. An expectation of a
+liar is refused, even if its `lie` comes later.
 
 ## What's proved
 

@@ -5,9 +5,10 @@ import system
 import ./audit { Audit, has_unconfirmed, is_unharmed }
 import ./authorship { is_made }
 import ./cluster { Cluster, is_answered }
+import ./expectation { Unmet }
 import ./report
 import ./script
-import ./simulation { Settings }
+import ./simulation { Settings, Simulation }
 import ./protocol { ReplicaId, Request }
 
 // Plays a script of requests, lies and network faults on four PBFT replicas of a ticket tracker.
@@ -26,11 +27,14 @@ table Exit    | code: u8 {
   bad_input   | 2
   lost_output | 3
   harm_done   | 4
+  unmet       | 5
 }
 
 // The codes are written out, so that a slip in the table above can't change them here too.
-spec fn code_owed(cluster: Cluster) -> u8 {
+spec fn code_owed(run: Simulation) -> u8 {
+  cluster = run.cluster
   if not is_unharmed(cluster) { return 4 }
+  if not run.unmet.is_empty() { return 5 }
   is_served = every request: Request {
     if is_made(cluster.clients, request) { is_answered(cluster.answers, request) }
   }
@@ -68,7 +72,7 @@ fn main() -> u8 {
   claim after script.parse(_) returned _ { simulation.play called and report.render called }
 
   // Unless the report was lost, the exit code says how the run really ended.
-  claim every simulation.play returned run { result == 3 or result == code_owed(run.cluster) }
+  claim every simulation.play returned run { result == 3 or result == code_owed(run) }
   claim every simulation.play returned run { result != 0 or has_only_true_answers(run.cluster) }
   claim (result == 2) == (simulation.play never called)
   claim (result == 3) == (io.with_stdout failed _)
@@ -106,11 +110,12 @@ fn main() -> u8 {
     return stop(:lost_output, "the report is incomplete: {e}")
   }
 
-  exit_for(findings).code
+  exit_for(findings, run.unmet).code
 }
 
-fn exit_for(findings: Audit) -> Exit {
+fn exit_for(findings: Audit, unmet: [Unmet]) -> Exit {
   if not findings.is_safe() { return :harm_done }
+  if not unmet.is_empty() { return :unmet }
   if findings.unconfirmed.is_empty() and findings.unanswered.is_empty() {
     :served
   } else {

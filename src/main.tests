@@ -120,3 +120,27 @@ test "a script whose comment would hide a step is refused" with scenarios {
     }
   })
 }
+
+test "an unmet expectation gets a line, the script goes on, and it exits with 5" with scenarios {
+  script =
+    "expect r1 executed 1\nann: open A\nsettle\nexpect r1 executed 1\nexpect r2 in view 1000\n"
+  with_tool(() => {
+    result = run_command("", input: "delay 2 2\n{script}")
+    expect result.exit_code == 5
+    expect result.stdout.lines().last_items(3) == [
+      "UNMET: line 2, tick 0: r1 executed 1 (found: executed 0)",
+      "UNMET: line 6, tick 10: r2 in view 1000 (found: in view 0)",
+      "The honest replicas agree, and every accepted reply is true.",
+    ]
+  })
+}
+
+test "an expectation of a replica that lies later is refused" with scenarios {
+  with_tool(() => {
+    expect run_command("", input: "ann: open A\nexpect r1 in view 0\nlie r1 silent\n")
+      == CommandResult {
+        exit_code: 2,
+        stderr: "pbft: line 2: r1 is a liar, so nothing can be expected of it\n",
+      }
+  })
+}

@@ -2,6 +2,7 @@
 import ./audit { Audit }
 import ./client { Answer }
 import ./evidence { NewView, latest_ballots }
+import ./expectation { Found, Unmet }
 import ./messages { Address, Envelope, Event, Message }
 import ./network { kind_of }
 import ./protocol { Ballot, Entry, Position, ReplicaId, Request, Vote, primary_of }
@@ -167,6 +168,7 @@ fn verdict(run: Simulation, audit: Audit) -> List<Text> {
   lines += audit.false_answers.map(answer => "FOOLED: {acceptance_text(answer)}")
   lines += audit.unconfirmed.map(answer => "UNCONFIRMED: {acceptance_text(answer)}")
   lines += audit.unanswered.map(request => "UNANSWERED: {request_text(request)}")
+  lines += run.unmet.map(unmet => "UNMET: {unmet_text(unmet)}")
   if audit.is_safe() and audit.unconfirmed.is_empty() { lines.push(all_clear) }
 
   lines
@@ -174,6 +176,19 @@ fn verdict(run: Simulation, audit: Audit) -> List<Text> {
 
 fn acceptance_text(answer: Answer) -> Text {
   "\"{outcome_text(answer.outcome)}\" was accepted for {request_text(answer.request)}"
+}
+
+fn unmet_text(unmet: Unmet) -> Text {
+  "line {unmet.expectation.line_number}, tick {unmet.tick}: {unmet.expectation.words}"
+    + " (found: {found_text(unmet.found)})"
+}
+
+fn found_text(found: Found) -> Text {
+  match found {
+    :in_view(view) => "in view {view}"
+    :waiting_for(view) => "waiting for view {view}"
+    :executed(positions) => "executed {positions}"
+  }
 }
 
 fn envelope_text(envelope: Envelope) -> Text {

@@ -1,5 +1,6 @@
 // Reads a script, which has one step on each line.
 import ./adversary { Lie, Tactic }
+import ./expectation { Condition, Expectation }
 import ./messages { Address }
 import ./network { Delay, Filter, Kind, Percent }
 import ./protocol { ReplicaId }
@@ -10,14 +11,21 @@ pub data Error { line_number: Int, message: Text }
 
 type Mistake { message: Text }
 
+// What a line has to know of the rest of the script.
+data Context { clients: Set<Text>, liars: Set<ReplicaId> }
+
 pub fn parse(script: Str) -> List<Step> {
   lines = script.trim_prefix("\u{feff}").lines().map(line => line.trim())
 
-  // A fault may name a client before its first request.
-  clients = Set.of(lines.filter_map(line => as_request(line).map(((name, _)) => Text(name))))
+  // A fault may name a client before its first request, and a liar is one before its first lie.
+  context = Context {
+    clients: Set.of(lines.filter_map(line => as_request(line).map(((name, _)) => Text(name)))),
+    liars: Set.of(lines.filter_map(liar_in)),
+  }
+
   var steps = List<Step>()
   for index, line in lines {
-    steps.append(parse_line(line, clients) catch mistake {
+    steps.append(parse_line(line, index + 1, context) catch mistake {
       fail Error { line_number: index + 1, message: mistake.message }
     })
   }
@@ -31,7 +39,12 @@ fn as_request(line: Str) -> (Str, Str)? {
   if name.starts_with("#") { none } else { (name.trim(), (try rest).trim()) }
 }
 
-fn parse_line(line: Str, clients: Set<Text>) -> List<Step> {
+fn liar_in(line: Str) -> ReplicaId? {
+  if line.words().first() != "lie" { return none }
+  ReplicaId.from_name(try line.words().get(1))
+}
+
+fn parse_line(line: Str, line_number: Int, context: Context) -> List<Step> {
   // This covers comments too, where a character that looks like a line's end could hide a step.
   if line.char_list().any(char => char != '\t' and char.is_unsafe_to_print()) {
     fail Mistake { message: "a line can't hold control characters" }
@@ -40,6 +53,7 @@ fn parse_line(line: Str, clients: Set<Text>) -> List<Step> {
   if line.is_empty() or line.starts_with("#") { return [] }
   if as_request(line) is some((name, rest)) { return [:ask(client_name(name), operation(rest))] }
   words = line.words().list()
+  clients = context.clients
   match words {
     ["lie", liar, lie, ..] => [:lie(tactic(replica(liar), lie, words[3..], clients))]
     ["behave", liar] => [:behave(replica(liar))]
@@ -55,6 +69,11 @@ fn parse_line(line: Str, clients: Set<Text>) -> List<Step> {
     ["heal"] => [:heal]
     ["wait", number] => [:wait(ticks(number))]
     ["settle"] => [:settle]
+    ["expect", _, ..] => {
+      wanted = words[1..]
+      condition = parse_condition(wanted, context)
+      [:check(Expectation { line_number, words: wanted.join(" "), condition })]
+    }
     else => fail expected(usage(words[0]), line)
   }
 }
@@ -67,8 +86,9 @@ table usage(step: Str) -> Str {
   "loss"             => "loss PERCENT"
   "delay"            => "delay LEAST MOST"
   "wait"             => "wait TICKS"
+  "expect"           => "expect REPLICA CONDITION"
   "heal" or "settle" => "nothing after the first word"
-  else               => "CLIENT: REQUEST, lie, behave, drop, cut, loss, delay, heal, wait or settle"
+  else               => "CLIENT: REQUEST, expect, lie, behave, drop, cut, loss, delay, heal, wait or settle"
 }
 
 fn operation(text: Str) -> Operation {
@@ -77,6 +97,20 @@ fn operation(text: Str) -> Operation {
     ["assign", ticket, person] => :assign(whole_number(ticket), person)
     ["close", ticket] => :close(whole_number(ticket))
     else => fail expected("open TITLE, assign TICKET PERSON or close TICKET", text)
+  }
+}
+
+fn parse_condition(words: [Str], context: Context) -> Condition {
+  id = replica(words[0])
+  if context.liars.has(id) {
+    fail Mistake { message: "{id} is a liar, so nothing can be expected of it" }
+  }
+
+  match words[1..] {
+    ["in", "view", view] => :in_view(id, whole_number(view))
+    ["waiting", "for", "view", view] => :waiting_for(id, whole_number(view))
+    ["executed", positions] => :executed(id, whole_number(positions))
+    else => fail expected("in view N, waiting for view N or executed N", words[1..].join(" "))
   }
 }
 

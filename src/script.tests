@@ -122,3 +122,45 @@ test "a comment refuses just the characters that a step does, in the same words"
 test "tabs, CR LF endings and blank space around a line are legal" {
   expect parse(" \t# a\tnote \r\n\u{c}\n\r#\r\r\n\twait\t1 \r") == [:wait(1)]
 }
+
+fn last_condition(script: Str) -> Condition? {
+  if parse(script).last() is some(:check(expectation)) { expectation.condition } else { none }
+}
+
+test last_condition {
+  "expect r2 in view 1"                    => :in_view(:r2, 1)
+  "expect r0 waiting for view 0"           => :waiting_for(:r0, 0)
+  "expect r3 executed 9223372036854775807" => :executed(:r3, Int.max_value())
+}
+
+test "an expectation keeps its line's number, and its words single-spaced" {
+  expect parse("# A note.\n\n expect\tr2   executed 03 ") == [
+    :check(Expectation { line_number: 3, words: "r2 executed 03", condition: :executed(:r2, 3) }),
+  ]
+}
+
+test "an expectation in any other form is refused" {
+  words = each(
+    "",
+    "r1",
+    "r4 in view 0",
+    "ann in view 0",
+    "r1 in view",
+    "r1 in view -1",
+    "r1 in view 1 2",
+    "r1 waiting for 1",
+    "r1 executed 1,000",
+    "r1 executed 3 positions",
+    "r1 in view 0: yes",
+  )
+  expect complaint("expect {words}").starts_with("3: expected ")
+}
+
+test "nothing can be expected of a liar, wherever its lie is" {
+  refusal = "r1 is a liar, so nothing can be expected of it"
+  line = "expect r1 {each("in view 0", "waiting for view 1", "executed 0")}"
+  expect complaint("{line}\nlie r1 silent") == "3: {refusal}"
+  expect complaint("{line}\ndance\nlie r1 silent") == "3: {refusal}"
+  expect complaint("lie r1 silent\nbehave r1\n{line}") == "5: {refusal}"
+  expect complaint("lie r0 silent to r1\n# lie r1 silent\nlie : open r1\n{line}") == "none"
+}

@@ -2,6 +2,7 @@
 import ./adversary { Adversary, Tactic }
 import ./cluster { Cluster, sending }
 import ./evidence { NewView }
+import ./expectation { Expectation, Unmet, found_instead }
 import ./messages { Address, Envelope, Event, Message, Outbox }
 import ./network { Delay, Filter, Kind, Network, Percent, Tick, kind_of }
 import ./protocol { ReplicaId, Vote, backing }
@@ -24,6 +25,7 @@ pub type Step =
   | heal  // Ends all loss and dropping.
   | wait(ticks: u32)
   | settle
+  | check(Expectation)
 
 pub data Settings {
   seed: u64 = 1,
@@ -49,6 +51,7 @@ pub type Simulation {
   pub readonly timeline: List<Record> = [],
   pub readonly versions: Versions = Versions(),
   pub readonly forgeries: Map<(ReplicaId, Kind), Int> = Map(),
+  pub readonly unmet: List<Unmet> = [],  // In script order.
   adversary: Adversary = Adversary(),
 }
   claim every method { @cluster.liars == old @cluster.liars }
@@ -68,8 +71,19 @@ pub fn play(steps: [Step], settings: Settings = Settings {}) -> Simulation {
 
   liars = ReplicaId.all.filter(id => steps.any(step => step is :lie(tactic) and tactic.liar == id))
   var simulation = Simulation { settings, cluster: Cluster(liars), network: Network(settings.seed) }
-  for step in steps { simulation.perform(step) }
-  if steps.last() != :settle { simulation.settle() }
+
+  // These are kept out of the simulation until it's over, so that they can't affect it.
+  var unmet = List<Unmet>()
+  for step in steps {
+    if step is :check(expectation) and simulation.judge(expectation) is some(miss) {
+      unmet.push(miss)
+    }
+
+    simulation.perform(step)
+  }
+
+  if steps.last_where(step => step is not :check(_)) != :settle { simulation.settle() }
+  simulation.unmet = unmet
   simulation
 }
 
@@ -80,6 +94,12 @@ pub fn Simulation.honest_ids(self) -> List<ReplicaId> {
 }
 
 pub fn Simulation.replica(self, id: ReplicaId) -> read Replica { @cluster.replicas[Int(id)] }
+
+// Returns none if the expectation is met just now.
+fn Simulation.judge(self, expectation: Expectation) -> Unmet? {
+  found = try found_instead(expectation.condition, @cluster)
+  Unmet { expectation, tick: @now, found }
+}
 
 fn Simulation.perform(edit self, step: Step) {
   // A lie lasts from its `lie` step until its own replica behaves.
@@ -107,6 +127,7 @@ fn Simulation.perform(edit self, step: Step) {
     }
     :wait(ticks) => for _ in 0..ticks { @advance() }
     :settle => @settle()
+    :check(_) => {}
   }
 }
 

@@ -1,5 +1,6 @@
 import ./adversary { Lie }
 import ./evidence { Flaw }
+import ./expectation { Condition, Found }
 import ./protocol { Ballot, Entry, Request, commitment }
 import ./tracker { Outcome }
 
@@ -288,4 +289,43 @@ test "a no-op or a repeat isn't progress" {
 
   run.settle()
   expect run.entries(:r3) == [:request(request), entry] and run.now == 50 + 20
+}
+
+fn expects(condition: Condition) -> Step {
+  :check(Expectation { line_number: 1, words: "", condition })
+}
+
+fn Simulation.found(self) -> List<Found> { @unmet.map(unmet => unmet.found) }
+
+test "an expectation is judged where it stands, even before the last settling" {
+  run = play([opens("ann"), expects(:executed(:r0, 1))])
+  expect run.found() == [:executed(0)] and run.unmet[0].tick == 0 and run.log_sizes()[0] == 1
+}
+
+test "an expectation after the last settle doesn't make the script settle again" {
+  steps: List<Step> = [:loss(100), opens("ann"), :settle, expects(:in_view(:r0, 0))]
+  expect play(steps, Settings { patience: 30 }).now == 30
+}
+
+test "a no-op counts as an executed position" {
+  steps = [lies(:r0, :skip), opens("ann"), :settle]
+  expect play(steps + [1, 2, 3].map(n => expects(:executed(:r1, n)))).found()
+    == [:executed(2), :executed(2)]
+}
+
+test "waiting for a view isn't being in it, or in the one before" {
+  steps: List<Step> = [
+    :drop(Filter { kind: :commit }),
+    :drop(Filter { kind: :new_view }),
+    opens("ann"),
+    :wait(50),
+  ]
+  conditions: List<Condition> = [
+    :waiting_for(:r2, 1),
+    :in_view(:r2, 0),
+    :in_view(:r2, 1),
+    :waiting_for(:r1, 1),
+  ]
+  expect play(steps + conditions.map(expects) + [:heal]).found()
+    == [:waiting_for(1), :waiting_for(1), :in_view(1)]
 }

@@ -1,0 +1,32 @@
+// What a script may expect of a run, and whether that's so at one moment.
+import ./cluster { Cluster }
+import ./network { Tick }
+import ./protocol { ReplicaId, View }
+
+pub type Condition =
+  | in_view(ReplicaId, view: Int)
+  | waiting_for(ReplicaId, view: Int)
+  | executed(ReplicaId, positions: Int)
+
+// Its words are those that follow `expect` in the script, single-spaced.
+pub data Expectation { line_number: Int, words: Text, condition: Condition }
+
+// What was there, in place of what was expected.
+pub type Found = in_view(View) | waiting_for(View) | executed(positions: Size)
+
+pub data Unmet { expectation: Expectation, tick: Tick, found: Found }
+
+// Returns none if the condition is met.
+pub fn found_instead(condition: Condition, cluster: Cluster) -> Found? {
+  match condition {
+    :in_view(id, view) | :waiting_for(id, view) => {
+      voter = cluster.replicas[Int(id)].voter
+      if voter.view == view and voter.is_active() == (condition is :in_view(_, _)) { return none }
+      if voter.is_active() { :in_view(voter.view) } else { :waiting_for(voter.view) }
+    }
+    :executed(id, positions) => {
+      executed = cluster.replicas[Int(id)].service.log.size
+      if executed == positions { none } else { :executed(executed) }
+    }
+  }
+}
