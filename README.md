@@ -113,6 +113,8 @@ separators, and its marks that change the direction of text.
 |-|-|
 | `expect r2 in view 1`, `expect r2 waiting for view 1` | The report's list of replicas would say so. |
 | `expect r2 executed 3` | r2 has executed exactly three positions, no-ops included. |
+| `expect r2 caught r0` | r2 has ever caught r0 telling two stories. |
+| `expect r2 rejected view 1` | r2 has ever rejected any version of view 1. |
 
 An expectation is judged where it stands, and takes no time, so put a `settle` before one that's about
 how things end. Met or not, the script goes on. Each unmet one gets a line, in script order:
@@ -120,7 +122,7 @@ how things end. Met or not, the script goes on. Each unmet one gets a line, in s
     UNMET: line 5, tick 11: r2 in view 1 (found: in view 0)
 
 That makes the exit code 5, unless it's 4, and changes nothing else in the report. An expectation of a
-liar is refused, even if its `lie` comes later.
+liar is refused, even if its `lie` comes later. The one who's caught may be any replica.
 
 ## What's proved
 

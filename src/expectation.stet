@@ -1,5 +1,6 @@
 // What a script may expect of a run, and whether that's so at one moment.
 import ./cluster { Cluster }
+import ./milestones { Milestones }
 import ./network { Tick }
 import ./protocol { ReplicaId, View }
 
@@ -7,17 +8,19 @@ pub type Condition =
   | in_view(ReplicaId, view: Int)
   | waiting_for(ReplicaId, view: Int)
   | executed(ReplicaId, positions: Int)
+  | caught(ReplicaId, culprit: ReplicaId)
+  | rejected(ReplicaId, view: Int)
 
 // Its words are those that follow `expect` in the script, single-spaced.
 pub data Expectation { line_number: Int, words: Text, condition: Condition }
 
 // What was there, in place of what was expected.
-pub type Found = in_view(View) | waiting_for(View) | executed(positions: Size)
+pub type Found = in_view(View) | waiting_for(View) | executed(positions: Size) | not_yet
 
 pub data Unmet { expectation: Expectation, tick: Tick, found: Found }
 
 // Returns none if the condition is met.
-pub fn found_instead(condition: Condition, cluster: Cluster) -> Found? {
+pub fn found_instead(condition: Condition, cluster: Cluster, milestones: Milestones) -> Found? {
   match condition {
     :in_view(id, view) | :waiting_for(id, view) => {
       voter = cluster.replicas[Int(id)].voter
@@ -28,5 +31,7 @@ pub fn found_instead(condition: Condition, cluster: Cluster) -> Found? {
       executed = cluster.replicas[Int(id)].service.log.size
       if executed == positions { none } else { :executed(executed) }
     }
+    :caught(id, culprit) => if milestones.caught.has((id, culprit)) { none } else { :not_yet }
+    :rejected(id, view) => if milestones.rejected.has((id, view)) { none } else { :not_yet }
   }
 }

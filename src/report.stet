@@ -188,6 +188,7 @@ fn found_text(found: Found) -> Text {
     :in_view(view) => "in view {view}"
     :waiting_for(view) => "waiting for view {view}"
     :executed(positions) => "executed {positions}"
+    :not_yet => "not yet"
   }
 }
 

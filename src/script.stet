@@ -100,6 +100,8 @@ fn operation(text: Str) -> Operation {
   }
 }
 
+const conditions = "in view N, waiting for view N, executed N, caught REPLICA or rejected view N"
+
 fn parse_condition(words: [Str], context: Context) -> Condition {
   id = replica(words[0])
   if context.liars.has(id) {
@@ -110,7 +112,9 @@ fn parse_condition(words: [Str], context: Context) -> Condition {
     ["in", "view", view] => :in_view(id, whole_number(view))
     ["waiting", "for", "view", view] => :waiting_for(id, whole_number(view))
     ["executed", positions] => :executed(id, whole_number(positions))
-    else => fail expected("in view N, waiting for view N or executed N", words[1..].join(" "))
+    ["caught", culprit] => :caught(id, replica(culprit))
+    ["rejected", "view", view] => :rejected(id, whole_number(view))
+    else => fail expected(conditions, words[1..].join(" "))
   }
 }
 

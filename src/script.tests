@@ -131,6 +131,9 @@ test last_condition {
   "expect r2 in view 1"                    => :in_view(:r2, 1)
   "expect r0 waiting for view 0"           => :waiting_for(:r0, 0)
   "expect r3 executed 9223372036854775807" => :executed(:r3, Int.max_value())
+  "lie r0 skip\nexpect r2 caught r0"       => :caught(:r2, :r0)
+  "expect r2 caught r2"                    => :caught(:r2, :r2)
+  "expect r3 rejected view 5"              => :rejected(:r3, 5)
 }
 
 test "an expectation keeps its line's number, and its words single-spaced" {
@@ -152,13 +155,15 @@ test "an expectation in any other form is refused" {
     "r1 executed 1,000",
     "r1 executed 3 positions",
     "r1 in view 0: yes",
+    "r1 caught ann",
+    "r1 rejected view 1 (version 2)",
   )
   expect complaint("expect {words}").starts_with("3: expected ")
 }
 
 test "nothing can be expected of a liar, wherever its lie is" {
   refusal = "r1 is a liar, so nothing can be expected of it"
-  line = "expect r1 {each("in view 0", "waiting for view 1", "executed 0")}"
+  line = "expect r1 {each("in view 0", "waiting for view 1", "executed 0", "caught r0", "rejected view 1")}"
   expect complaint("{line}\nlie r1 silent") == "3: {refusal}"
   expect complaint("{line}\ndance\nlie r1 silent") == "3: {refusal}"
   expect complaint("lie r1 silent\nbehave r1\n{line}") == "5: {refusal}"

@@ -4,6 +4,7 @@ import ./cluster { Cluster, sending }
 import ./evidence { NewView }
 import ./expectation { Expectation, Unmet, found_instead }
 import ./messages { Address, Envelope, Event, Message, Outbox }
+import ./milestones { Milestones }
 import ./network { Delay, Filter, Kind, Network, Percent, Tick, kind_of }
 import ./protocol { ReplicaId, Vote, backing }
 import ./replica { Replica }
@@ -52,6 +53,7 @@ pub type Simulation {
   pub readonly versions: Versions = Versions(),
   pub readonly forgeries: Map<(ReplicaId, Kind), Int> = Map(),
   pub readonly unmet: List<Unmet> = [],  // In script order.
+  milestones: Milestones = Milestones(),
   adversary: Adversary = Adversary(),
 }
   claim every method { @cluster.liars == old @cluster.liars }
@@ -97,7 +99,7 @@ pub fn Simulation.replica(self, id: ReplicaId) -> read Replica { @cluster.replic
 
 // Returns none if the expectation is met just now.
 fn Simulation.judge(self, expectation: Expectation) -> Unmet? {
-  found = try found_instead(expectation.condition, @cluster)
+  found = try found_instead(expectation.condition, @cluster, @milestones)
   Unmet { expectation, tick: @now, found }
 }
 
@@ -250,5 +252,6 @@ fn Simulation.liar_at(self, address: Address) -> ReplicaId? {
 }
 
 fn Simulation.record(edit self, take happening: Happening) {
+  if happening is :event(by, event) { @milestones.note(by, event) }
   @timeline.push(Record { tick: @now, happening })
 }

@@ -329,3 +329,31 @@ test "waiting for a view isn't being in it, or in the one before" {
   expect play(steps + conditions.map(expects) + [:heal]).found()
     == [:waiting_for(1), :waiting_for(1), :in_view(1)]
 }
+
+test "a replica has caught a primary only if it did so itself, and from then on" (seed: u64) {
+  id = each(ReplicaId.r1, :r2, :r3)
+  caught = expects(:caught(id, :r0))
+  steps = [lies(:r0, :equivocate, [:r3]), opens("ann"), caught, :wait(100), caught]
+  run = play(steps + [expects(:caught(id, :r1))], Settings { seed })
+
+  // A replica may follow the others out before it sees both stories.
+  has_caught =
+    run.timeline.any(record => record.happening is :event(by, :caught(_, _)) and by == :replica(id))
+  expect run.unmet.map(unmet => Int(unmet.tick))
+    == if has_caught { [0, 100] } else { [0, 100, 100] }
+  expect run.unmet.last()?.expectation.condition == :caught(id, :r1)
+  expect run.found().all(found => found == :not_yet)
+}
+
+test "only the replica that rejected some version of a view has rejected that view" {
+  steps = [
+    lies(:r1, :bad_plan, [:r3]),
+    :drop(Filter { kind: :commit }),
+    opens("ann"),
+    :wait(45),
+    :heal,
+  ]
+  (id, view) = (each(ReplicaId.r0, :r2, :r3), each(0..3))
+  expect play(steps + [:settle, expects(:rejected(id, view))]).found()
+    == if id == :r3 and view == 1 { [] } else { [Found.not_yet] }
+}
