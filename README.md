@@ -111,10 +111,15 @@ separators, and its marks that change the direction of text.
 
 | Step | It's met if, at that moment |
 |-|-|
+| `expect ann#2 OUTCOME` | ann has accepted that outcome for her second request. |
 | `expect r2 in view 1`, `expect r2 waiting for view 1` | The report's list of replicas would say so. |
 | `expect r2 executed 3` | r2 has executed exactly three positions, no-ops included. |
 | `expect r2 caught r0` | r2 has ever caught r0 telling two stories. |
 | `expect r2 rejected view 1` | r2 has ever rejected any version of view 1. |
+
+OUTCOME is worded as in the report, without quotes: `opened ticket 1`, `assigned ticket 1 to bo`,
+`closed ticket 1`, `there's no ticket 1` or `ticket 1 is already closed`. An earlier line has to make
+the request. Expecting a false reply doesn't excuse it.
 
 An expectation is judged where it stands, and takes no time, so put a `settle` before one that's about
 how things end. Met or not, the script goes on. Each unmet one gets a line, in script order:

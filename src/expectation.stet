@@ -3,8 +3,10 @@ import ./cluster { Cluster }
 import ./milestones { Milestones }
 import ./network { Tick }
 import ./protocol { ReplicaId, View }
+import ./tracker { Outcome }
 
 pub type Condition =
+  | accepted(client: Text, number: Int, Outcome)  // The number counts from 0, as a request's does.
   | in_view(ReplicaId, view: Int)
   | waiting_for(ReplicaId, view: Int)
   | executed(ReplicaId, positions: Int)
@@ -15,13 +17,23 @@ pub type Condition =
 pub data Expectation { line_number: Int, words: Text, condition: Condition }
 
 // What was there, in place of what was expected.
-pub type Found = in_view(View) | waiting_for(View) | executed(positions: Size) | not_yet
+pub type Found =
+  | accepted(Outcome)
+  | no_answer
+  | in_view(View)
+  | waiting_for(View)
+  | executed(positions: Size)
+  | not_yet
 
 pub data Unmet { expectation: Expectation, tick: Tick, found: Found }
 
 // Returns none if the condition is met.
 pub fn found_instead(condition: Condition, cluster: Cluster, milestones: Milestones) -> Found? {
   match condition {
+    :accepted(client, number, outcome) => {
+      accepted = milestones.accepted.get((client, number)) else return :no_answer
+      if accepted == outcome { none } else { :accepted(accepted) }
+    }
     :in_view(id, view) | :waiting_for(id, view) => {
       voter = cluster.replicas[Int(id)].voter
       if voter.view == view and voter.is_active() == (condition is :in_view(_, _)) { return none }

@@ -144,3 +144,16 @@ test "an expectation of a replica that lies later is refused" with scenarios {
       }
   })
 }
+
+test "expectations add their UNMET lines to the report, and excuse no false reply" with scenarios {
+  (name, options, exit_code) = each(
+    ("expected-catch", "", u8(0)),
+    ("unmet", "", u8(5)),
+    ("client-called-expect", "--patience 1200", u8(5)),
+    ("expected-false-reply", "", u8(4)),
+  )
+  with_tool(() => {
+    expect run_command(options, input: sample("{name}.txt"))
+      == CommandResult { exit_code, stdout: sample("{name}.out") }
+  })
+}

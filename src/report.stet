@@ -185,6 +185,8 @@ fn unmet_text(unmet: Unmet) -> Text {
 
 fn found_text(found: Found) -> Text {
   match found {
+    :accepted(outcome) => outcome_text(outcome)
+    :no_answer => "no answer"
     :in_view(view) => "in view {view}"
     :waiting_for(view) => "waiting for view {view}"
     :executed(positions) => "executed {positions}"

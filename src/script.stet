@@ -5,20 +5,24 @@ import ./messages { Address }
 import ./network { Delay, Filter, Kind, Percent }
 import ./protocol { ReplicaId }
 import ./simulation { Step }
-import ./tracker { Operation }
+import ./tracker { Operation, Outcome }
 
 pub data Error { line_number: Int, message: Text }
 
 type Mistake { message: Text }
 
 // What a line has to know of the rest of the script.
-data Context { clients: Set<Text>, liars: Set<ReplicaId> }
+data Context {
+  clients: Set<Text>,
+  liars: Set<ReplicaId>,
+  asked: Map<Text, Int> = Map(),  // How many requests each client makes on the lines before it.
+}
 
 pub fn parse(script: Str) -> List<Step> {
   lines = script.trim_prefix("\u{feff}").lines().map(line => line.trim())
 
   // A fault may name a client before its first request, and a liar is one before its first lie.
-  context = Context {
+  var context = Context {
     clients: Set.of(lines.filter_map(line => as_request(line).map(((name, _)) => Text(name)))),
     liars: Set.of(lines.filter_map(liar_in)),
   }
@@ -28,6 +32,8 @@ pub fn parse(script: Str) -> List<Step> {
     steps.append(parse_line(line, index + 1, context) catch mistake {
       fail Error { line_number: index + 1, message: mistake.message }
     })
+
+    if as_request(line) is some((name, _)) { context.asked.increment(name) }
   }
 
   steps
@@ -36,6 +42,9 @@ pub fn parse(script: Str) -> List<Step> {
 // Splits a line such as "ann: close 1" at its colon.
 fn as_request(line: Str) -> (Str, Str)? {
   (name, rest) = line.cut(':')
+
+  // A person's name in an expectation may hold a colon, and a client may be called `expect`.
+  if name.words().first() == "expect" and name.words().count() > 1 { return none }
   if name.starts_with("#") { none } else { (name.trim(), (try rest).trim()) }
 }
 
@@ -86,7 +95,7 @@ table usage(step: Str) -> Str {
   "loss"             => "loss PERCENT"
   "delay"            => "delay LEAST MOST"
   "wait"             => "wait TICKS"
-  "expect"           => "expect REPLICA CONDITION"
+  "expect"           => "expect CLIENT#N OUTCOME, or expect REPLICA CONDITION"
   "heal" or "settle" => "nothing after the first word"
   else               => "CLIENT: REQUEST, expect, lie, behave, drop, cut, loss, delay, heal, wait or settle"
 }
@@ -103,7 +112,16 @@ fn operation(text: Str) -> Operation {
 const conditions = "in view N, waiting for view N, executed N, caught REPLICA or rejected view N"
 
 fn parse_condition(words: [Str], context: Context) -> Condition {
-  id = replica(words[0])
+  if words[0].cut_last('#') is (client, some(digits)) {
+    count = whole_number(digits)
+    if not (1 <= count <= (context.asked.get(client) else 0)) {
+      fail expected("a request that an earlier line makes", words[0])
+    }
+
+    return :accepted(client, count - 1, outcome(words[1..]))
+  }
+
+  id = ReplicaId.from_name(words[0]) else fail expected("CLIENT#N, r0, r1, r2 or r3", words[0])
   if context.liars.has(id) {
     fail Mistake { message: "{id} is a liar, so nothing can be expected of it" }
   }
@@ -115,6 +133,18 @@ fn parse_condition(words: [Str], context: Context) -> Condition {
     ["caught", culprit] => :caught(id, replica(culprit))
     ["rejected", "view", view] => :rejected(id, whole_number(view))
     else => fail expected(conditions, words[1..].join(" "))
+  }
+}
+
+fn outcome(words: [Str]) -> Outcome {
+  match words {
+    ["opened", "ticket", ticket] => :opened(whole_number(ticket))
+    ["assigned", "ticket", ticket, "to", person] => :assigned(whole_number(ticket), person)
+    ["closed", "ticket", ticket] => :closed(whole_number(ticket))
+    ["there's", "no", "ticket", ticket] => :no_such_ticket(whole_number(ticket))
+    ["ticket", ticket, "is", "already", "closed"] => :already_closed(whole_number(ticket))
+    else =>
+      fail expected("an outcome as the report words it, such as opened ticket 1", words.join(" "))
   }
 }
 

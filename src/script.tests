@@ -169,3 +169,36 @@ test "nothing can be expected of a liar, wherever its lie is" {
   expect complaint("lie r1 silent\nbehave r1\n{line}") == "5: {refusal}"
   expect complaint("lie r0 silent to r1\n# lie r1 silent\nlie : open r1\n{line}") == "none"
 }
+
+fn expected_outcome(words: Str) -> Outcome? {
+  condition = last_condition("ann: close 1\nexpect ann#1 {words}") catch _ { return none }
+  if condition is some(:accepted("ann", 0, outcome)) { outcome } else { panic("it's about ann#1") }
+}
+
+test expected_outcome {
+  "opened ticket 1"              => :opened(1)
+  "assigned ticket 2 to ops:cy"  => :assigned(2, "ops:cy")
+  "assigned ticket 2 to :"       => :assigned(2, ":")
+  "closed ticket 3"              => :closed(3)
+  "there's no ticket 0"          => :no_such_ticket(0)
+  "ticket 5 is already closed"   => :already_closed(5)
+  ""                             => none
+  "no answer"                    => none
+  "in view 0"                    => none
+  `"opened ticket 1"`            => none
+  "opened ticket -1"             => none
+  "closed ticket 1 today"        => none
+  "assigned ticket 1 to ann lee" => none
+}
+
+test "only a request that an earlier line makes can be expected" {
+  request = each("ann#0", "ann#2", "bo#1", "cy#1", "r1#1", "#1")
+  expect complaint("expect {request} closed ticket 1\nann: close 1\nbo: close 1")
+    == "3: expected a request that an earlier line makes, but found \"{request}\""
+}
+
+test "a client may be called expect, or have a # in its name" {
+  name = each("expect", "ann#1", "r1#")
+  expect last_condition("{name}: close 1\n{name} : open A: B\nexpect {name}#2 opened ticket 1")
+    == :accepted(name, 1, :opened(1))
+}

@@ -1,0 +1,7 @@
+lie r0 false-reply
+lie r1 false-reply
+drop reply from r2 r3
+ann: open A
+settle
+expect ann#1 opened ticket 101
+expect r2 in view 1
