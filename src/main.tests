@@ -1,4 +1,5 @@
 // These tests run the real main on a simulated machine.
+import random
 import server/scenarios { CommandResult, run_command }
 
 const samples = embed "../scenarios/"
@@ -155,5 +156,102 @@ test "expectations add their UNMET lines to the report, and excuse no false repl
   with_tool(() => {
     expect run_command(options, input: sample("{name}.txt"))
       == CommandResult { exit_code, stdout: sample("{name}.out") }
+  })
+}
+
+fn pick(edit rng: random.Rng, choices: [Str]) -> Text { choices[rng.below(choices.size)] }
+
+// r0 and r1 may lie, so only r2 and r3 are asked about.
+fn random_line(edit rng: random.Rng) -> Text {
+  client = pick(edit rng, ["ann", "bo"])
+  id = pick(edit rng, ["r2", "r3"])
+  number = rng.below(3)
+  match rng.below(12) {
+    0 => "{client}: {pick(edit rng, ["open A", "close 1", "assign 1 ops:cy"])}"
+    1 => "lie r{number % 2} {pick(edit rng, ["equivocate to r3", "bad-plan to r3", "false-reply"])}"
+    2 => pick(edit rng, ["drop commit", "drop new-view to r2", "cut r0", "heal", "heal"])
+    3..=6 => "wait {rng.below(35)}"
+    7 => "expect {client}#1 {pick(edit rng, ["opened ticket 1", "opened ticket 2", "opened ticket 101"])}"
+    8 => "expect {id} {pick(edit rng, ["in view", "waiting for view"])} {number}"
+    9 => "expect {id} executed {number}"
+    10 => "expect {id} caught r{number % 2}"
+    else => "expect {id} rejected view {number}"
+  }
+}
+
+fn random_script(seed: u64) -> List<Text> {
+  var rng = random.new(seed)
+  lies = rng.sample(["lie r0 equivocate to r3", "lie r1 bad-plan"], rng.below(3))
+  lies.map(lie => Text(lie))
+    + ["ann: open A", "bo: open B"]
+    + List.filled_by(24, _ => random_line(edit rng))
+}
+
+fn without(lines: [Text], prefix: Str) -> Text {
+  lines.filter(line => not line.starts_with(prefix)).join("\n")
+}
+
+// Returns what's between two phrases, on the first line that has both.
+fn between(lines: [Str], before: Str, after: Str) -> Text? {
+  line = try lines.first_where(each => each.contains(before) and each.contains(after))
+  (try line.cut_text(before).1).cut_text(after).0
+}
+
+// Reads what an expectation finds off the report of a run that stops where it stands. If it's met,
+// that's its own words.
+fn shown_in(printed: Str, subject: Str, wanted: Str) -> Text {
+  lines = printed.lines()
+  if subject.contains("#") {
+    answers = lines.filter(line => line.contains(", for {subject} "))
+    return between(answers, "accepts \"", "\" from") else "no answer"
+  }
+
+  state = between(lines, "  {subject}  ", " position") else panic("every replica is listed")
+  (standing, some(executed)) = state.cut_text(", ") else panic("its line has both parts")
+  phrases: List<Text> = match wanted.words().list() {
+    ["caught", culprit] => ["catches {culprit} "]
+    ["rejected", _, view] => ["rejects view {view}:", "rejects view {view} ("]
+    ["executed", _] => return executed
+    else => return standing
+  }
+
+  if phrases.any(phrase => printed.contains("{subject} {phrase}")) { wanted } else { "not yet" }
+}
+
+test "an expectation is unmet just when a run that stopped there would report something else" (
+  seed: u64,
+) with scenarios {
+  set_time_limit(120s)
+  lines = random_script(seed)
+  options = "--seed {seed} --patience 0"
+  with_tool(() => {
+    var unmet = List<Text>()
+    for index, line in lines {
+      words = line.strip_prefix("expect ") else continue
+      (subject, some(wanted)) = words.cut(' ') else panic("it has several words")
+      printed = run_command(options, input: without(lines[..index], "expect")).stdout
+      found = shown_in(printed, subject, wanted)
+      tick = lines[..index].sum(each => each.trim_prefix("wait ").to_int() else 0)
+      if found != wanted {
+        unmet.push("UNMET: line {index + 1}, tick {tick}: {words} (found: {found})")
+      }
+    }
+
+    stdout = run_command(options, input: lines.join("\n")).stdout
+    expect stdout.lines().filter(line => line.starts_with("UNMET")).join("\n") == unmet.join("\n")
+  })
+}
+
+test "expectations only watch" (seed: u64, ends_by_settling: Bool) with scenarios {
+  set_time_limit(120s)
+  ending: List<Text> = if ends_by_settling { ["settle", "expect r2 in view 1"] } else { [] }
+  lines = random_script(seed) + ending
+  options = "--seed {seed} --patience 20 --trace"
+  with_tool(() => {
+    plain = run_command(options, input: without(lines, "expect"))
+    watched = run_command(options, input: lines.join("\n"))
+    expect without(watched.stdout.lines().map(line => Text(line)), "UNMET") + "\n" == plain.stdout
+    is_unmet = watched.stdout.contains("UNMET") and plain.exit_code != 4
+    expect watched.exit_code == if is_unmet { 5 } else { plain.exit_code }
   })
 }
