@@ -129,6 +129,32 @@ how things end. Met or not, the script goes on. Each unmet one gets a line, in s
 That makes the exit code 5, unless it's 4, and changes nothing else in the report. An expectation of a
 liar is refused, even if its `lie` comes later. The one who's caught may be any replica.
 
+## Many seeds
+
+One seed can mislead. `--runs N` plays the script afresh on N consecutive seeds, starting from `--seed`,
+each with the same patience, and prints only a summary. This is from
+`tmp/main scenarios/two-liars-many-seeds.txt --patience 200 --runs 100`:
+
+    Seeds 1 to 100
+    Ticks: least 9, median 14, most 219 (seed 64)
+    There's more than one liar, so nothing is promised.
+    DIVERGED: 81 of 100, first with seed 1
+    FOOLED: 75 of 100, first with seed 1
+    UNCONFIRMED: 2 of 100, first with seed 64
+    UNMET line 7: 52 of 100, first with seed 1
+    UNMET line 8: 34 of 100, first with seed 3
+    Passed: 3 of 100
+
+- The median of an even count is the lower middle. The seed is the lowest that took the most ticks.
+- Findings come in the order DIVERGED, FOOLED, UNCONFIRMED, UNANSWERED, and then each UNMET by line.
+  Each counts the runs that have it, so a run may count under several. Those that no run has are left
+  out. To see a run's report, pass its seed to `--seed`, without `--runs`.
+- A run has passed if it would exit with 0 alone. The exit code is the first of 4, 5, 1 and 0 that any
+  run has, unless output is lost.
+
+N is from 1 to 1,000,000, and the last seed can't be past 2^64 − 1. `--runs` can't be used with
+`--trace`. Only one run is in memory at a time.
+
 ## What's proved
 
 These hold for any messages that are delivered, in any order, and not just for the lies above. They're

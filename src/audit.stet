@@ -2,6 +2,7 @@
 import ./authorship { is_made }
 import ./client { Answer }
 import ./cluster { Cluster, answers_are_true, is_answered, replicas_agree }
+import ./expectation { Unmet }
 import ./protocol { Position, ReplicaId, Request }
 import ./simulation { Simulation }
 import ./tracker { Outcome }
@@ -14,6 +15,9 @@ pub data Audit {
   unconfirmed: List<Answer>,
   unanswered: List<Request>,
 }
+
+// A reason why a run hasn't passed.
+pub type Finding = diverged | fooled | unconfirmed | unanswered | unmet(line_number: Int)
 
 // Both replicas are honest, and they executed different entries at this position.
 pub spec fn differ(cluster: Cluster, a: ReplicaId, b: ReplicaId, position: Position) -> Bool {
@@ -118,6 +122,15 @@ pub fn Audit.of(run: Simulation) -> Audit {
 }
 
 pub fn Audit.is_safe(self) -> Bool { @divergence is none and @false_answers.is_empty() }
+
+pub fn Audit.findings(self, unmet: [Unmet]) -> Set<Finding> {
+  var findings = Set.of(unmet.map(miss => Finding.unmet(miss.expectation.line_number)))
+  if @divergence is not none { findings.add(:diverged) }
+  if not @false_answers.is_empty() { findings.add(:fooled) }
+  if not @unconfirmed.is_empty() { findings.add(:unconfirmed) }
+  if not @unanswered.is_empty() { findings.add(:unanswered) }
+  findings
+}
 
 fn earliest_divergence(run: Simulation) -> Divergence? {
   claim if result is some(found) {

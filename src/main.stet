@@ -2,13 +2,13 @@
 import cli
 import io
 import system
-import ./audit { Audit, has_unconfirmed, is_unharmed }
+import ./audit { Audit, Finding, has_unconfirmed, is_unharmed }
 import ./authorship { is_made }
 import ./cluster { Cluster, is_answered }
-import ./expectation { Unmet }
 import ./report
 import ./script
 import ./simulation { Settings, Simulation }
+import ./summary { Runs, Summary, has_room_for }
 import ./protocol { ReplicaId, Request }
 
 // Plays a script of requests, lies and network faults on four PBFT replicas of a ticket tracker.
@@ -17,7 +17,10 @@ data Options {
   seed: u64 = 1,            // decides the network's delays and losses
   patience: u32 = 10_000,   // give up after this many ticks without progress
   trace: Bool,              // also print every message
+  runs: Runs?,              // play this many seeds in turn, and print only a summary
 }
+  where runs is none or not trace, "--runs can't be used with --trace",
+    has_room_for(runs else 1, seed), "the last seed would be past 2^64 - 1"
 
 Options is cli.Cli { script as "SCRIPT" }
 
@@ -78,11 +81,11 @@ fn main() -> u8 {
   claim (result == 3) == (io.with_stdout failed _)
 
   // The report's verdict comes from a true audit, and all of the report is printed.
-  claim before report.render(run, findings) {
+  claim before report.render(run, audit) {
     last simulation.play returned played
       and identical(played, run)
-      and findings.is_safe() == is_unharmed(run.cluster)
-      and findings.unconfirmed.is_empty() == not has_unconfirmed(run.cluster)
+      and audit.is_safe() == is_unharmed(run.cluster)
+      and audit.unconfirmed.is_empty() == not has_unconfirmed(run.cluster)
   }
 
   claim every report.render returned rendered { result == 3 or io.printed() == rendered.bytes }
@@ -98,29 +101,34 @@ fn main() -> u8 {
   }
 
   settings = Settings { seed: options.seed, patience: options.patience, is_traced: options.trace }
+  if options.runs is some(runs) {
+    summary = Summary.of(steps, settings, runs)
+    return finish(report.render_summary(summary), summary.tallies.keys())
+  }
+
   run = simulation.play(steps, settings)
-  findings = Audit.of(run)
-  prove if findings.unanswered.first() is some(request) {
-    findings.unanswered.has(request)
+  audit = Audit.of(run)
+  prove if audit.unanswered.first() is some(request) {
+    audit.unanswered.has(request)
       and is_made(run.cluster.clients, request)
       and not is_answered(run.cluster.answers, request)
   }
 
-  io.with_stdout(print => print(report.render(run, findings))) catch e {
+  finish(report.render(run, audit), audit.findings(run.unmet).keys())
+}
+
+fn finish(output: Str, findings: [Finding]) -> u8 {
+  io.with_stdout(print => print(output)) catch e {
     return stop(:lost_output, "the report is incomplete: {e}")
   }
 
-  exit_for(findings, run.unmet).code
+  exit_for(findings).code
 }
 
-fn exit_for(findings: Audit, unmet: [Unmet]) -> Exit {
-  if not findings.is_safe() { return :harm_done }
-  if not unmet.is_empty() { return :unmet }
-  if findings.unconfirmed.is_empty() and findings.unanswered.is_empty() {
-    :served
-  } else {
-    :unfinished
-  }
+fn exit_for(findings: [Finding]) -> Exit {
+  if findings.has(:diverged) or findings.has(:fooled) { return :harm_done }
+  if findings.any(finding => finding is :unmet(_)) { return :unmet }
+  if findings.is_empty() { :served } else { :unfinished }
 }
 
 fn stop(exit: Exit, message: Str) -> u8 {

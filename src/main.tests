@@ -255,3 +255,41 @@ test "expectations only watch" (seed: u64, ends_by_settling: Bool) with scenario
     expect watched.exit_code == if is_unmet { 5 } else { plain.exit_code }
   })
 }
+
+test "many seeds get a summary" with scenarios {
+  (name, options, exit_code) = each(
+    ("two-liars-many-seeds", "--patience 200 --runs 100", u8(4)),
+    ("race", "--seed 1000 --runs 10", u8(5)),
+  )
+  with_tool(() => {
+    expect run_command(options, input: sample("{name}.txt"))
+      == CommandResult { exit_code, stdout: sample("{name}.out") }
+  })
+}
+
+test "one run gets a summary too, with no commas, even on the last seed" with scenarios {
+  seed = u64.max_value()
+  with_tool(() => {
+    expect run_command("--seed {seed} --runs 1", input: "wait 1234\n") == CommandResult {
+      exit_code: 0,
+      stdout: "Seeds {seed} to {seed}\nTicks: least 1234, median 1234, most 1234 (seed {seed})\n"
+        + "Passed: 1 of 1\n",
+    }
+  })
+}
+
+test "a bad number of runs, a seed past the last, or runs with a trace is refused" with scenarios {
+  options = each(
+    "--runs 0",
+    "--runs -1",
+    "--runs 1000001",
+    "--runs many",
+    "--runs 1 --trace",
+    "--seed 18446744073709551615 --runs 2",
+    "--seed 18446744073708551617 --runs 1000000",
+  )
+  with_tool(() => {
+    result = run_command(options, input: "ann: open A\n")
+    expect result.exit_code == 2 and result.stdout == "" and result.stderr != ""
+  })
+}

@@ -1,5 +1,5 @@
 // Puts a run into words: what happened when, where it ended, and whether any harm was done.
-import ./audit { Audit }
+import ./audit { Audit, Finding }
 import ./client { Answer }
 import ./evidence { NewView, latest_ballots }
 import ./expectation { Found, Unmet }
@@ -7,16 +7,55 @@ import ./messages { Address, Envelope, Event, Message }
 import ./network { kind_of }
 import ./protocol { Ballot, Entry, Position, ReplicaId, Request, Vote, primary_of }
 import ./simulation { Happening, Simulation }
+import ./summary { Summary }
 import ./tracker { Operation, Outcome }
 import ./versions { Version, Versions }
 
 const all_clear = "The honest replicas agree, and every accepted reply is true."
+const no_promise = "There's more than one liar, so nothing is promised."
 
 pub fn render(run: Simulation, audit: Audit) -> Text {
   claim result.ends_with(verdict(run, audit).join("\n") + "\n")
 
   sections = [timeline(run), replicas(run), state(run), verdict(run, audit)]
   sections.filter(lines => not lines.is_empty()).map(lines => lines.join("\n") + "\n").join("\n")
+}
+
+pub fn render_summary(summary: Summary) -> Text {
+  runs = summary.ticks.size
+  ticks = summary.ticks.sorted()
+  (least, median, most) = (ticks[0], ticks[(runs - 1) / 2], ticks[runs - 1])
+  slowest = summary.ticks.find(most) else panic("some run took the most ticks")
+  var lines: List<Text> = [
+    "Seeds {summary.first_seed} to {summary.first_seed + u64(runs - 1)}",
+    "Ticks: least {least}, median {median}, most {most} (seed {summary.first_seed + u64(slowest)})",
+  ]
+  if summary.has_many_liars { lines.push(no_promise) }
+  for finding in summary.tallies.keys().sorted_by(place_of) {
+    tally = summary.tallies[finding]
+    lines.push(
+      "{finding_text(finding)}: {tally.runs} of {runs}, first with seed {tally.first_seed}"
+    )
+  }
+
+  lines.push("Passed: {summary.passed} of {runs}")
+  lines.join("\n") + "\n"
+}
+
+table place_of(finding: Finding) -> (Int, Int) {
+  :diverged           => (0, 0)
+  :fooled             => (1, 0)
+  :unconfirmed        => (2, 0)
+  :unanswered         => (3, 0)
+  :unmet(line_number) => (4, line_number)
+}
+
+table finding_text(finding: Finding) -> Text {
+  :diverged           => "DIVERGED"
+  :fooled             => "FOOLED"
+  :unconfirmed        => "UNCONFIRMED"
+  :unanswered         => "UNANSWERED"
+  :unmet(line_number) => "UNMET line {line_number}"
 }
 
 fn timeline(run: Simulation) -> List<Text> {
@@ -154,9 +193,7 @@ fn verdict(run: Simulation, audit: Audit) -> List<Text> {
     "{run.now.with_noun("tick", "ticks")}, {run.network.sent.with_noun("message", "messages")}"
       + " ({run.network.lost.with_commas()} lost, {forged.with_commas()} forged)",
   ]
-  if run.cluster.liars.size > 1 {
-    lines.push("There's more than one liar, so nothing is promised.")
-  }
+  if run.cluster.liars.size > 1 { lines.push(no_promise) }
 
   if audit.divergence is some(split) {
     lines.push("DIVERGED at position {split.position}:")

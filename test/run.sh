@@ -19,4 +19,8 @@ if [ -w /dev/full ]; then
   "$PROGRAM" script > /dev/full 2> err || code=$?
   test "$code" = 3
   grep -q 'the report is incomplete' err
+
+  code=0
+  "$PROGRAM" script --runs 2 > /dev/full 2> err || code=$?
+  test "$code" = 3
 fi
