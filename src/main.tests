@@ -293,3 +293,58 @@ test "a bad number of runs, a seed past the last, or runs with a trace is refuse
     expect result.exit_code == 2 and result.stdout == "" and result.stderr != ""
   })
 }
+
+// Works out a summary from the reports of its seeds, each played alone.
+fn summary_from(first: Int, alone: [CommandResult]) -> CommandResult {
+  runs = alone.size
+  ticks = alone.map(run => {
+    counts =
+      run.stdout.lines().first_where(line => line.ends_with(" forged)")) else panic("it's counted")
+    counts.cut(' ').0.replace(",", "").to_int() else panic("ticks come first")
+  })
+
+  median = ticks.filter(each => 2 * ticks.count(other => other <= each) >= runs).min() else -1
+  (least, most) = (ticks.min() else -1, ticks.max() else -1)
+  var stdout = "Seeds {first} to {first + runs - 1}\n"
+    + "Ticks: least {least}, median {median}, most {most} (seed {first + (ticks.find(most) else -1)})\n"
+  warning = "There's more than one liar, so nothing is promised.\n"
+  if alone[0].stdout.contains(warning) { stdout += warning }
+
+  harms = ["DIVERGED", "FOOLED", "UNCONFIRMED", "UNANSWERED"].map(word => (Text(word), Text(word)))
+  for (label, sign) in harms + List.filled_by(40, n => ("UNMET line {n}", "UNMET: line {n},")) {
+    at = alone.find_where(run => run.stdout.contains(sign)) else continue
+    count = alone.count(run => run.stdout.contains(sign))
+    stdout += "{label}: {count} of {runs}, first with seed {first + at}\n"
+  }
+
+  stdout += "Passed: {alone.count(run => run.exit_code == 0)} of {runs}\n"
+  codes: List<u8> = [4, 5, 1, 0]
+  exit_code = codes.first_where(code => alone.any(run => run.exit_code == code)) else 2
+  CommandResult { exit_code, stdout }
+}
+
+fn check_summary(input: Str, patience: Int, first: Int, runs: Int) {
+  alone = List.filled_by(
+    runs,
+    at => run_command("--seed {first + at} --patience {patience}", input: input),
+  )
+  expect run_command("--seed {first} --patience {patience} --runs {runs}", input: input)
+    == summary_from(first, alone)
+}
+
+test "a summary counts just what each of its seeds gives alone" (seed: u32) with scenarios {
+  set_time_limit(120s)
+  lines = random_script(seed)
+  input = if seed % 2 == 0 { lines.join("\n") } else { without(lines, "expect") }
+  with_tool(() => check_summary(input, seed % 25, seed, 1 + seed % 7))
+}
+
+// In some of these windows, the runs end with different codes.
+test "a summary exits with the first of 4, 5, 1 and 0 that any run has" with scenarios {
+  (input, patience) = each(
+    (sample("two-liars-many-seeds.txt"), 200),
+    ("delay 1 9\nann: open A\nbo: open B\nwait 15\nexpect r0 executed 0\n", 0),
+    ("delay 1 5\nann: open A\n", 11),
+  )
+  with_tool(() => for first in 60..70 { check_summary(input, patience, first, 3) })
+}
