@@ -2,7 +2,6 @@
 import ./authorship { is_made }
 import ./client { Answer }
 import ./cluster { Cluster, answers_are_true, is_answered, replicas_agree }
-import ./expectation { Unmet }
 import ./protocol { Position, ReplicaId, Request }
 import ./simulation { Simulation }
 import ./tracker { Outcome }
@@ -54,6 +53,36 @@ pub spec fn is_unharmed(cluster: Cluster) -> Bool {
 
 pub spec fn has_unconfirmed(cluster: Cluster) -> Bool {
   any answer in cluster.answers { is_unconfirmed(cluster, answer) }
+}
+
+pub spec fn has_finding(run: Simulation, finding: Finding) -> Bool {
+  cluster = run.cluster
+  match finding {
+    :diverged => any a: ReplicaId, b: ReplicaId, position: Position {
+      differ(cluster, a, b, position)
+    }
+    :fooled => any answer in cluster.answers { is_false(cluster, answer) }
+    :unconfirmed => has_unconfirmed(cluster)
+    :unanswered => any request: Request {
+      is_made(cluster.clients, request) and not is_answered(cluster.answers, request)
+    }
+    :unmet(line_number) => any miss in run.unmet { miss.expectation.line_number == line_number }
+  }
+}
+
+pub spec fn has_passed(run: Simulation) -> Bool {
+  not has_finding(run, :diverged)
+    and not has_finding(run, :fooled)
+    and not has_finding(run, :unconfirmed)
+    and not has_finding(run, :unanswered)
+    and run.unmet.is_empty()
+}
+
+pub spec fn Audit.is_true_of(self, run: Simulation) -> Bool {
+  (@divergence is not none) == has_finding(run, :diverged)
+    and @false_answers.is_empty() != has_finding(run, :fooled)
+    and @unconfirmed.is_empty() != has_finding(run, :unconfirmed)
+    and @unanswered.is_empty() != has_finding(run, :unanswered)
 }
 
 pub proof fn harm_takes_two_liars(cluster: Cluster) {
@@ -112,19 +141,36 @@ pub fn Audit.of(run: Simulation) -> Audit {
       == (is_made(run.cluster.clients, request) and not is_answered(run.cluster.answers, request))
   }
 
-  Audit {
+  claim result.is_true_of(run)
+
+  audit = Audit {
     divergence: earliest_divergence(run),
     false_answers: run.cluster.answers.filter(answer => is_contradicted(run, answer)),
     unconfirmed: run.cluster.answers.filter(answer => not can_be_checked(run, answer)),
-    unanswered: run.cluster.clients.values()
-      .flat_map(client => copy client.requests[client.answered..]),
+    unanswered: unanswered_requests(run.cluster),
   }
+
+  prove if audit.unanswered.first() is some(request) {
+    audit.unanswered.has(request)
+      and is_made(run.cluster.clients, request)
+      and not is_answered(run.cluster.answers, request)
+  }
+
+  prove audit.unanswered.is_empty() != has_finding(run, :unanswered)
+  prove audit.unconfirmed.is_empty() != has_finding(run, :unconfirmed)
+  prove audit.false_answers.is_empty() != has_finding(run, :fooled)
+  prove (audit.divergence is not none) == has_finding(run, :diverged)
+  audit
 }
 
 pub fn Audit.is_safe(self) -> Bool { @divergence is none and @false_answers.is_empty() }
 
-pub fn Audit.findings(self, unmet: [Unmet]) -> Set<Finding> {
-  var findings = Set.of(unmet.map(miss => Finding.unmet(miss.expectation.line_number)))
+pub fn Audit.findings(self, run: Simulation) -> Set<Finding> {
+  proved require @is_true_of(run)
+  claim every finding: Finding { result.has(finding) == has_finding(run, finding) }
+  claim result.is_empty() == has_passed(run)
+
+  var findings = Set.of(run.unmet.map(miss => Finding.unmet(miss.expectation.line_number)))
   if @divergence is not none { findings.add(:diverged) }
   if not @false_answers.is_empty() { findings.add(:fooled) }
   if not @unconfirmed.is_empty() { findings.add(:unconfirmed) }
@@ -152,6 +198,15 @@ fn earliest_divergence(run: Simulation) -> Divergence? {
   }
 
   none
+}
+
+fn unanswered_requests(cluster: Cluster) -> List<Request> {
+  claim every request: Request {
+    result.has(request)
+      == (is_made(cluster.clients, request) and not is_answered(cluster.answers, request))
+  }
+
+  cluster.clients.values().flat_map(client => copy client.requests[client.answered..])
 }
 
 fn is_contradicted(run: Simulation, answer: Answer) -> Bool {

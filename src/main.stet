@@ -2,12 +2,12 @@
 import cli
 import io
 import system
-import ./audit { Audit, Finding, has_unconfirmed, is_unharmed }
+import ./audit { Audit, Finding, has_finding, has_passed, has_unconfirmed, is_unharmed }
 import ./authorship { is_made }
 import ./cluster { Cluster, is_answered }
 import ./report
 import ./script
-import ./simulation { Settings, Simulation }
+import ./simulation { Settings, Simulation, Step }
 import ./summary { Runs, Summary, has_room_for }
 import ./protocol { ReplicaId, Request }
 
@@ -35,6 +35,11 @@ table Exit    | code: u8 {
 
 // The codes are written out, so that a slip in the table above can't change them here too.
 spec fn code_owed(run: Simulation) -> u8 {
+  claim result is 0 | 1 | 4 | 5
+  claim (result == 4) == (has_finding(run, :diverged) or has_finding(run, :fooled))
+  claim (result == 0) == has_passed(run)
+  claim result != 0 or has_only_true_answers(run.cluster)
+
   cluster = run.cluster
   if not is_unharmed(cluster) { return 4 }
   if not run.unmet.is_empty() { return 5 }
@@ -43,6 +48,21 @@ spec fn code_owed(run: Simulation) -> u8 {
   }
 
   if is_served and not has_unconfirmed(cluster) { 0 } else { 1 }
+}
+
+// Some run that was played is owed this code, and none is owed a graver one.
+spec fn is_owed(code: u8) -> Bool {
+  (any simulation.play returned run { code_owed(run) == code })
+    and every simulation.play returned run { gravity(code_owed(run)) <= gravity(code) }
+}
+
+spec fn gravity(code: u8) -> Int {
+  match code {
+    4 => 3
+    5 => 2
+    1 => 1
+    else => 0
+  }
 }
 
 // An honest replica has each accepted reply, and none has another. This is kept apart from the
@@ -72,10 +92,35 @@ fn main() -> u8 {
   }
 
   claim before simulation.play(played, _) { last script.parse returned parsed and played == parsed }
-  claim after script.parse(_) returned _ { simulation.play called and report.render called }
+  claim after script.parse(_) returned _ {
+    simulation.play called and (report.render called or report.render_summary called)
+  }
 
-  // Unless the report was lost, the exit code says how the run really ended.
-  claim every simulation.play returned run { result == 3 or result == code_owed(run) }
+  // The options say which seeds are played, with what patience, and whether that's summed up.
+  claim before simulation.play(_, settings) {
+    last cli.read<Options> returned options
+      and settings.seed == options.seed + simulation.play.calls.size
+      and settings.patience == options.patience
+  }
+
+  claim every cli.read<Options> returned options {
+    result == 2 or simulation.play.calls.size == (options.runs else 1)
+  }
+
+  claim before report.render(_, _) {
+    last cli.read<Options> returned options and options.runs is none
+  }
+
+  claim before report.render_summary(shown) {
+    last cli.read<Options> returned options
+      and options.runs is not none
+      and last Summary.of returned summary
+      and identical(summary, shown)
+  }
+
+  // Unless the report was lost, the exit code says how the runs really ended.
+  claim result == 2 or result == 3 or is_owed(result)
+  claim every simulation.play returned run { result != 0 or run.unmet.is_empty() }
   claim every simulation.play returned run { result != 0 or has_only_true_answers(run.cluster) }
   claim (result == 2) == (simulation.play never called)
   claim (result == 3) == (io.with_stdout failed _)
@@ -89,6 +134,9 @@ fn main() -> u8 {
   }
 
   claim every report.render returned rendered { result == 3 or io.printed() == rendered.bytes }
+  claim every report.render_summary returned rendered {
+    result == 3 or io.printed() == rendered.bytes
+  }
 
   options = cli.read<Options>("pbft") catch e { return cli.report(e) }
   bytes = io.reader_or_stdin(options.script?.path()).read_all() catch e {
@@ -102,22 +150,78 @@ fn main() -> u8 {
 
   settings = Settings { seed: options.seed, patience: options.patience, is_traced: options.trace }
   if options.runs is some(runs) {
-    summary = Summary.of(steps, settings, runs)
-    return finish(report.render_summary(summary), summary.tallies.keys())
+    summarize(steps, settings, runs)
+  } else {
+    report_on(steps, settings)
   }
+}
+
+fn report_on(steps: [Step], settings: Settings) -> u8 {
+  claim result != 2 and simulation.play.calls.size == 1
+  claim result == 3 or is_owed(result)
 
   run = simulation.play(steps, settings)
   audit = Audit.of(run)
-  prove if audit.unanswered.first() is some(request) {
-    audit.unanswered.has(request)
-      and is_made(run.cluster.clients, request)
-      and not is_answered(run.cluster.answers, request)
+  findings = audit.findings(run).keys()
+  prove if run.unmet.first() is some(miss) { findings.has(:unmet(miss.expectation.line_number)) }
+  prove every finding: Finding { findings.has(finding) == has_finding(run, finding) }
+  prove findings.is_empty() == has_passed(run)
+  prove findings.any(finding => finding is :unmet(_)) == not run.unmet.is_empty()
+  prove exit_for(findings).code == code_owed(run)
+  finish(report.render(run, audit), findings)
+}
+
+fn summarize(steps: [Step], settings: Settings, runs: Runs) -> u8 {
+  claim result != 2 and simulation.play.calls.size == runs
+  claim result == 3 or is_owed(result)
+
+  summary = Summary.of(steps, settings, runs)
+  findings = summary.tallies.keys()
+  spec code = exit_for(findings).code
+  prove every simulation.play returned run {
+    every finding: Finding { not has_finding(run, finding) or findings.has(finding) }
   }
 
-  finish(report.render(run, audit), audit.findings(run.unmet).keys())
+  prove every simulation.play returned run {
+    if run.unmet.first() is some(miss) { has_finding(run, :unmet(miss.expectation.line_number)) }
+  }
+
+  prove every simulation.play returned run { gravity(code) >= gravity(code_owed(run)) }
+  prove every finding in findings {
+    any simulation.play returned run { has_finding(run, finding) }
+  }
+
+  prove if code == 0 {
+    any simulation.play returned run { code == code_owed(run) }
+  }
+
+  prove if code == 4 {
+    any simulation.play returned run { code == code_owed(run) }
+  }
+
+  prove if code == 5 {
+    any simulation.play returned run { not run.unmet.is_empty() }
+  }
+
+  prove if code == 5 {
+    any simulation.play returned run { code == code_owed(run) }
+  }
+
+  prove if findings.first() is some(finding) {
+    any simulation.play returned run { has_finding(run, finding) and not has_passed(run) }
+  }
+
+  prove if code == 1 {
+    any simulation.play returned run { code == code_owed(run) }
+  }
+
+  finish(report.render_summary(summary), findings)
 }
 
 fn finish(output: Str, findings: [Finding]) -> u8 {
+  claim (result == 3) == (io.with_stdout failed _)
+  claim result == 3 or (io.printed() == output.bytes and result == exit_for(findings).code)
+
   io.with_stdout(print => print(output)) catch e {
     return stop(:lost_output, "the report is incomplete: {e}")
   }

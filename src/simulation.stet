@@ -56,7 +56,9 @@ pub type Simulation {
   milestones: Milestones = Milestones(),
   adversary: Adversary = Adversary(),
 }
-  claim every method { @cluster.liars == old @cluster.liars }
+  claim every method {
+    @cluster.liars == old @cluster.liars and @settings == old @settings
+  }
 
 // Takes each step, and then lets the cluster settle.
 pub fn play(steps: [Step], settings: Settings = Settings {}) -> Simulation {
@@ -70,6 +72,8 @@ pub fn play(steps: [Step], settings: Settings = Settings {}) -> Simulation {
   claim every id: ReplicaId {
     result.cluster.liars.has(id) == any step in steps { step is :lie(tactic) and tactic.liar == id }
   }
+
+  claim result.settings == settings
 
   liars = ReplicaId.all.filter(id => steps.any(step => step is :lie(tactic) and tactic.liar == id))
   var simulation = Simulation { settings, cluster: Cluster(liars), network: Network(settings.seed) }
