@@ -2,13 +2,13 @@
 import ./adversary { Adversary, Tactic }
 import ./cluster { Cluster, sending }
 import ./evidence { NewView }
-import ./expectation { Expectation, Unmet, found_instead }
+import ./expectation { Condition, Expectation, Unmet, found_instead }
 import ./messages { Address, Envelope, Event, Message, Outbox }
 import ./milestones { Milestones }
 import ./network { Delay, Filter, Kind, Network, Percent, Tick, kind_of }
-import ./protocol { ReplicaId, Vote, backing }
+import ./protocol { ReplicaId, Vote, backing, primary_of }
 import ./replica { Replica }
-import ./tracker { Operation }
+import ./tracker { Operation, Outcome }
 import ./versions { Version, Versions }
 import ./voter { Voter }
 
@@ -59,6 +59,63 @@ pub type Simulation {
   claim every method {
     @cluster.liars == old @cluster.liars and @settings == old @settings
   }
+  // The milestones are just those that the timeline shows.
+  claim every id: ReplicaId, culprit: ReplicaId {
+    @milestones.caught.has((id, culprit)) == shows_catch(@timeline, id, culprit)
+  }
+  claim every id: ReplicaId, view: Int {
+    @milestones.rejected.has((id, view)) == shows_rejection(@timeline, id, view)
+  }
+  claim every request, outcome in @milestones.accepted {
+    shows_acceptance(@timeline, request.0, request.1, outcome)
+  }
+  claim every record in @timeline {
+    if record.happening is :event(_, :accepted(answer)) {
+      @milestones.accepted.has((answer.request.client, answer.request.number))
+    }
+  }
+
+spec fn shows_catch(timeline: [Record], id: ReplicaId, culprit: ReplicaId) -> Bool {
+  any record in timeline {
+    record.happening is :event(:replica(by), :caught(first, _))
+      and by == id
+      and primary_of(first.view) == culprit
+  }
+}
+
+spec fn shows_rejection(timeline: [Record], id: ReplicaId, view: Int) -> Bool {
+  any record in timeline {
+    record.happening is :event(:replica(by), :rejected(version, _))
+      and by == id
+      and version.view == view
+  }
+}
+
+spec fn shows_acceptance(timeline: [Record], client: Str, number: Int, outcome: Outcome) -> Bool {
+  any record in timeline {
+    record.happening is :event(_, :accepted(answer))
+      and answer.request.client == client
+      and answer.request.number == number
+      and answer.outcome == outcome
+  }
+}
+
+// This goes by the timeline and the replicas, and shares nothing with the code that judges.
+spec fn Simulation.meets(self, condition: Condition) -> Bool {
+  match condition {
+    :accepted(client, number, outcome) => shows_acceptance(@timeline, client, number, outcome)
+    :in_view(id, view) => @cluster.replicas[Int(id)].voter.view == view and not @is_waiting(id)
+    :waiting_for(id, view) => @cluster.replicas[Int(id)].voter.view == view and @is_waiting(id)
+    :executed(id, positions) => @cluster.replicas[Int(id)].service.log.size == positions
+    :caught(id, culprit) => shows_catch(@timeline, id, culprit)
+    :rejected(id, view) => shows_rejection(@timeline, id, view)
+  }
+}
+
+spec fn Simulation.is_waiting(self, id: ReplicaId) -> Bool {
+  voter = @cluster.replicas[Int(id)].voter
+  voter.view > 0 and not voter.mandates.has(voter.view)
+}
 
 // Takes each step, and then lets the cluster settle.
 pub fn play(steps: [Step], settings: Settings = Settings {}) -> Simulation {
@@ -74,6 +131,28 @@ pub fn play(steps: [Step], settings: Settings = Settings {}) -> Simulation {
   }
 
   claim result.settings == settings
+
+  // The steps are taken in order, and each expectation is judged where it stands.
+  claim Simulation.perform.calls.size == steps.size
+  claim before Simulation.perform(_, step) { steps.get(Simulation.perform.calls.size) == step }
+  claim before Simulation.judge(_, expectation) {
+    steps.get(Simulation.perform.calls.size) is some(:check(next)) and next == expectation
+  }
+
+  claim every step in steps {
+    if step is :check(expectation) {
+      any Simulation.judge(_, judged) returned _ { judged == expectation }
+    }
+  }
+
+  // Those that weren't met are all listed, and no others.
+  claim every Simulation.judge returned verdict {
+    if verdict is some(miss) { result.unmet.has(miss) }
+  }
+
+  claim every miss in result.unmet {
+    any Simulation.judge returned verdict { verdict == miss }
+  }
 
   liars = ReplicaId.all.filter(id => steps.any(step => step is :lie(tactic) and tactic.liar == id))
   var simulation = Simulation { settings, cluster: Cluster(liars), network: Network(settings.seed) }
@@ -103,6 +182,18 @@ pub fn Simulation.replica(self, id: ReplicaId) -> read Replica { @cluster.replic
 
 // Returns none if the expectation is met just now.
 fn Simulation.judge(self, expectation: Expectation) -> Unmet? {
+  claim result is not none or @meets(expectation.condition)
+  claim if result is some(miss) {
+    miss.expectation == expectation
+      and miss.tick == @now
+      and if expectation.condition is :accepted(client, number, wanted)
+          and miss.found is :accepted(other) {
+            other != wanted and shows_acceptance(@timeline, client, number, other)
+          } else {
+            not @meets(expectation.condition)
+          }
+  }
+
   found = try found_instead(expectation.condition, @cluster, @milestones)
   Unmet { expectation, tick: @now, found }
 }
@@ -119,6 +210,8 @@ fn Simulation.perform(edit self, step: Step) {
   claim if step is :lie(_) | :behave(_) {
     identical(self, Simulation { ..old self, adversary: @adversary })
   }
+
+  claim if step is :check(_) { identical(self, old self) }
 
   match step {
     :ask(client, operation) => @dispatch(@cluster.ask(client, operation))
