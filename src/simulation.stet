@@ -1,4 +1,6 @@
 // Plays a script on the cluster, over the simulated network, and keeps a timeline of what happened.
+part simulation_watching
+
 import ./adversary { Adversary, Tactic }
 import ./cluster { Cluster, sending }
 import ./evidence { NewView }
@@ -154,12 +156,24 @@ pub fn play(steps: [Step], settings: Settings = Settings {}) -> Simulation {
     any Simulation.judge returned verdict { verdict == miss }
   }
 
+  // Apart from that list, the run is what the other steps make it.
+  claim played(unwatched(steps), settings) is some(plain)
+    and identical(result, Simulation { ..plain, unmet: result.unmet })
+
   liars = ReplicaId.all.filter(id => steps.any(step => step is :lie(tactic) and tactic.liar == id))
-  var simulation = Simulation { settings, cluster: Cluster(liars), network: Network(settings.seed) }
+  var simulation = Simulation(liars, settings)
+  spec start = simulation
+  prove every id: ReplicaId { is_liar_in(unwatched(steps), id) == is_liar_in(steps, id) }
+  prove liars == ReplicaId.all.filter(id => is_liar_in(unwatched(steps), id))
+  prove started(liars, settings) is some(fresh) and identical(fresh, start)
 
   // These are kept out of the simulation until it's over, so that they can't affect it.
   var unmet = List<Unmet>()
-  for step in steps {
+  for at, step in steps {
+    invariant after_steps(start, unwatched(steps[..at])) is some(plain)
+      and identical(plain, simulation)
+
+    prove unwatched(steps[..at + 1]) == unwatched(steps[..at]) + unwatched([step])
     if step is :check(expectation) and simulation.judge(expectation) is some(miss) {
       unmet.push(miss)
     }
@@ -167,9 +181,17 @@ pub fn play(steps: [Step], settings: Settings = Settings {}) -> Simulation {
     simulation.perform(step)
   }
 
+  prove steps[..steps.size] == steps
+  prove after_steps(start, unwatched(steps)) is some(plain) and identical(plain, simulation)
+  prove steps.last_where(step => step is not :check(_)) == unwatched(steps).last()
   if steps.last_where(step => step is not :check(_)) != :settle { simulation.settle() }
+  prove played(unwatched(steps), settings) is some(plain) and identical(plain, simulation)
   simulation.unmet = unmet
   simulation
+}
+
+fn Simulation.new(liars: [ReplicaId], settings: Settings) -> Simulation {
+  Simulation { settings, cluster: Cluster(liars), network: Network(settings.seed) }
 }
 
 pub fn Simulation.honest_ids(self) -> List<ReplicaId> {
