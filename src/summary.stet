@@ -18,6 +18,14 @@ pub type Summary {
 
 spec fn Summary.runs_with(self, finding: Finding) -> Int { @tallies.get(finding)?.runs else 0 }
 
+spec fn is_found_with(finding: Finding, seed: u64) -> Bool {
+  any play(_, given) returned run { given.seed == seed and has_finding(run, finding) }
+}
+
+spec fn is_absent_below(finding: Finding, seed: u64) -> Bool {
+  every play(_, given) returned run { given.seed >= seed or not has_finding(run, finding) }
+}
+
 pub fn has_room_for(runs: Runs, first_seed: u64) -> Bool {
   u64(runs - 1) <= u64.max_value() - first_seed
 }
@@ -34,6 +42,7 @@ pub fn Summary.of(steps: [Step], settings: Settings, runs: Runs) -> Summary {
       and given.patience == settings.patience
   }
 
+  // It counts just what those runs show.
   claim result.first_seed == settings.seed
   claim result.ticks.size == runs
   claim every play(_, given) returned run {
@@ -50,17 +59,19 @@ pub fn Summary.of(steps: [Step], settings: Settings, runs: Runs) -> Summary {
     result.tallies.has(finding) == any play returned run { has_finding(run, finding) }
   }
 
-  claim every finding, tally in result.tallies {
-    (any play(_, given) returned run {
-      has_finding(run, finding) and given.seed == tally.first_seed
-    })
-      and every play(_, given) returned run {
-        given.seed >= tally.first_seed or not has_finding(run, finding)
-      }
-  }
+  // The seed that's given for a finding is the lowest that has it.
+  claim every finding, tally in result.tallies { is_found_with(finding, tally.first_seed) }
+  claim every finding, tally in result.tallies { is_absent_below(finding, tally.first_seed) }
 
   var summary = Summary { first_seed: settings.seed }
   for index in 0..runs {
+    invariant every _, tally in summary.tallies { tally.first_seed < settings.seed + index }
+    invariant every finding, tally in summary.tallies { is_found_with(finding, tally.first_seed) }
+    invariant every finding, tally in summary.tallies { is_absent_below(finding, tally.first_seed) }
+    invariant every finding: Finding {
+      summary.tallies.has(finding) == any play returned run { has_finding(run, finding) }
+    }
+
     summary.add(play(steps, Settings { ..settings, seed: settings.seed + u64(index) }))
   }
 
