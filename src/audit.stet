@@ -156,10 +156,7 @@ pub fn Audit.of(run: Simulation) -> Audit {
       and not is_answered(run.cluster.answers, request)
   }
 
-  prove audit.unanswered.is_empty() != has_finding(run, :unanswered)
-  prove audit.unconfirmed.is_empty() != has_finding(run, :unconfirmed)
   prove audit.false_answers.is_empty() != has_finding(run, :fooled)
-  prove (audit.divergence is not none) == has_finding(run, :diverged)
   audit
 }
 

@@ -191,6 +191,7 @@ fn summarize(steps: [Step], settings: Settings, runs: Runs) -> u8 {
     any simulation.play returned run { has_finding(run, finding) }
   }
 
+  // Whichever code it is, some run is owed it. With no finding, any run will do.
   prove if code == 0 {
     any simulation.play returned run { code == code_owed(run) }
   }
@@ -203,6 +204,7 @@ fn summarize(steps: [Step], settings: Settings, runs: Runs) -> u8 {
     any simulation.play returned run { not run.unmet.is_empty() }
   }
 
+  // That run did no harm, or the code would be 4.
   prove if code == 5 {
     any simulation.play returned run { code == code_owed(run) }
   }
@@ -211,6 +213,7 @@ fn summarize(steps: [Step], settings: Settings, runs: Runs) -> u8 {
     any simulation.play returned run { has_finding(run, finding) and not has_passed(run) }
   }
 
+  // That run has nothing graver, since none has.
   prove if code == 1 {
     any simulation.play returned run { code == code_owed(run) }
   }
