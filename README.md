@@ -93,6 +93,7 @@ separators, and its marks that change the direction of text.
 | `delay LEAST MOST` | Messages take this many ticks, which is 1 to 3 at first. |
 | `wait TICKS` | Time passes. |
 | `settle` | Time passes until every request is answered, an honest replica has executed them all, the honest replicas are level, and no view change is under way. |
+| `expect ...` | Checks something, as "Expectations" below says. |
 
 | Lie | What the liar does |
 |-|-|
@@ -153,7 +154,8 @@ each with the same patience, and prints only a summary. This is from
   run has, unless output is lost.
 
 N is from 1 to 1,000,000, and the last seed can't be past 2^64 − 1. `--runs` can't be used with
-`--trace`. Only one run is in memory at a time.
+`--trace`. Only one run is in memory at a time: with 20,000 requests, one run takes about 230 MB, and a
+hundred take about 280 MB. A million runs of one request take about 30 seconds.
 
 ## What's proved
 
@@ -222,13 +224,32 @@ about steps that finish, so they don't rule out a panic or a stall.
   waits for the honest replicas to catch up is only tested.
 - All of a UTF-8 script goes to the parser, and if that accepts it, just its steps go to the
   simulator. Unless output is lost, the exit code is then 4 if there was a divergence or a false
-  answer, or else 1 if an answer is unconfirmed or a request wasn't answered, and otherwise 0. It's 0
-  only if every accepted reply is one that an honest replica has and none contradicts.
+  answer, or else 5 if an expectation is unmet, or else 1 if an answer is unconfirmed or a request
+  wasn't answered, and otherwise 0. Under `--runs`, it's the first of those that any run has. It's 0
+  only if, in every run, no expectation is unmet, and every accepted reply is one that an honest
+  replica has and none contradicts.
 - With at most one liar, there's no divergence, and no answer is false or unconfirmed
   (`harm_takes_two_liars`).
-- Unless output is lost, the whole report is printed, and its last line says that all is well just
-  when there's no divergence, and no answer is false or unconfirmed. The DIVERGED, FOOLED, UNCONFIRMED
-  and UNANSWERED lines, and their order, are only tested.
+- Unless output is lost, the whole report or summary is printed. A report's last line says that all is
+  well just when there's no divergence, and no answer is false or unconfirmed. The DIVERGED, FOOLED,
+  UNCONFIRMED, UNANSWERED and UNMET lines, and their order, are only tested.
+
+**Expectations** (src/simulation.stet)
+- Two lists of steps that differ only in their expectations give the same run, apart from its list of
+  unmet ones (`expectations_only_watch`). That the printed report then differs only in its UNMET lines
+  is only tested.
+- Each expectation is judged after the steps above it and before those below, and the run lists just
+  those that were judged unmet (`play`).
+- One that's judged met is true at that moment, by the replica's state or the timeline. One that's
+  judged unmet is false, or the timeline shows another outcome accepted for that request
+  (`Simulation.judge`). That the timeline has every acceptance, catch and rejection is only tested, and
+  so is what else an UNMET line says was found.
+
+**Many seeds** (src/summary.stet, src/main.stet)
+- `--runs N` plays the same steps afresh on just the N seeds from `--seed`, with the patience given.
+- The summary has each run's ticks, the number of runs that passed, and for each finding that any run
+  has, the number that have it and the lowest such seed. Picking the least, median and most ticks, the
+  line about liars, and printing it all are only tested.
 
 ## What's only tested
 
@@ -243,7 +264,10 @@ about steps that finish, so they don't rule out a panic or a stall.
 - That the report shows each version once, when it's first sent, and that a line which enters or
   rejects a view names the version that the replica checked. Random view changes with one or two liars
   compare the printed lines with the traced messages.
-- Reading scripts, and that no comment hides a step, whatever the lines end in.
+- Reading scripts, and that no comment hides a step, whatever the lines end in. That includes which
+  expectations are refused.
+- The printed UNMET lines, against the report of a run that stops at each expectation, and the printed
+  summary, against the reports of its seeds played alone. Both use random scripts.
 - The simulated network, the lies and the rest of the report.
 
 ## What's checked on every run
