@@ -149,18 +149,16 @@ fn main() -> u8 {
   }
 
   settings = Settings { seed: options.seed, patience: options.patience, is_traced: options.trace }
-  if options.runs is some(runs) {
-    summarize(steps, settings, runs)
-  } else {
-    report_on(steps, settings)
-  }
+  if options.runs is some(runs) { return summarize(steps, settings, runs) }
+
+  // A run that main holds to the end needn't be freed, which saves about a twentieth of the time.
+  run = simulation.play(steps, settings)
+  report_on(run)
 }
 
-fn report_on(steps: [Step], settings: Settings) -> u8 {
-  claim result != 2 and simulation.play.calls.size == 1
-  claim result == 3 or is_owed(result)
+fn report_on(run: Simulation) -> u8 {
+  claim result == 3 or result == code_owed(run)
 
-  run = simulation.play(steps, settings)
   audit = Audit.of(run)
   findings = audit.findings(run).keys()
   prove if run.unmet.first() is some(miss) { findings.has(:unmet(miss.expectation.line_number)) }
