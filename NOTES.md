@@ -1,7 +1,11 @@
 # Notes
 
 ## Open questions about the spec
-None.
+- May a replica keep its own votes through a restart? The ticket has it forget the proposals and votes
+  for positions that it hasn't executed. If that took in its own, it could vote for two requests at one
+  position, or leave one that another replica has executed out of a view change, and either breaks
+  rule 1. So it forgets the others' proposals and votes, and keeps what it signed itself, with the
+  certificate behind each of its commits.
 
 ## Rules that must always hold
 1. With at most one liar, honest replicas never execute different requests at the same position.
@@ -27,13 +31,16 @@ None.
 15. Expectations only watch: take them out, and the report is the same, apart from its UNMET lines.
 16. Exit code 0 means that every expectation was met in every run.
 17. A summary counts just what each of its seeds gives when played alone.
+18. A restart itself changes no replica's view, log, tickets or answers, takes no time and sends nothing.
+19. A restart doesn't make a replica a liar: it never contradicts what it signed before, and the rules
+    above hold however often the replicas restart.
 
 ## Other rules that a user would notice
 - A script may have two or more liars. Nothing is promised then, and the report says so.
 - Clients are honest.
 - What a replica sends to itself arrives at once.
-- There are no checkpoints for now. Replicas keep all their votes, and a new view's plan starts from
-  the first position.
+- There are no checkpoints for now. Replicas keep all their votes, apart from those that a restart
+  forgets, and a new view's plan starts from the first position.
 - A replica that any `lie` line names is a liar for the whole run. The report leaves out its state
   and its events, apart from the views that it announces and its first forgery of each kind. So a
   new view that a silent primary sends only to itself isn't shown, and gets no version.
@@ -51,6 +58,13 @@ None.
 - Every 10 ticks, replicas send each other a `status`, and get back the messages that they lack.
 - A backup ignores a proposal that's 64 or more positions past both its log and the view's plan. A
   primary stays within 32.
+- A restarted replica still counts and resends its own votes. It won't back a second story at a
+  position, but it catches the primary only once it's shown the first story again.
+- A restarted primary goes on from its next free position. It doesn't propose again a request that it
+  had already proposed in that view.
+- A restarted replica keeps the view changes that it has received.
+- A signature that reached a replica before a restart has still reached it, so passing it on isn't a
+  forgery.
 - A `settle` that runs out of patience is noted in the timeline, and the script goes on.
 - A script with a mistake isn't played at all. If it has several, the earliest line is named. An
   expectation of a liar is a mistake on its own line, wherever the `lie` line is.
