@@ -317,7 +317,7 @@ fn could_send(sender: Voter, message: Message) -> Bool {
   }
 }
 
-fn holds(voter: Voter, vote: Vote) -> Bool { vote.sender == voter.id or voter.heard.has(vote) }
+fn holds(voter: Voter, vote: Vote) -> Bool { vote.sender == voter.id or voter.has_ever_heard(vote) }
 
 fn Simulation.note_forgery(edit self, envelope: Envelope) {
   liar = @liar_at(envelope.from) else panic("an honest node never forges")

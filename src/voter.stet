@@ -9,6 +9,8 @@ pub type Voter {
   pub readonly id: ReplicaId,
   pub readonly view: View,  // The view that it's in, or is waiting to enter.
   pub readonly heard: Set<Vote>,
+  // Votes that a restart took out of `heard`. They're only kept to tell what has ever reached it.
+  pub readonly forgotten: Set<Vote>,
   pub readonly mandates: Map<View, Mandate>,  // The views that it has entered, after the first.
   // What it has signed: first-round votes, second-round votes and view changes.
   pub readonly backed: Map<(View, Position), Entry>,
@@ -84,6 +86,7 @@ pub fn Voter.new(id: ReplicaId) -> Voter {
     id,
     view: 0,
     heard: Set(),
+    forgotten: Set(),
     mandates: Map(),
     backed: Map(),
     committed: Set(),
@@ -99,6 +102,17 @@ pub fn Voter.is_active(self) -> Bool { @view == 0 or @mandates.has(@view) }
 pub fn Voter.planned(self) -> Size { @mandates.get(@view)?.plan.size else 0 }
 
 pub fn Voter.hear(edit self, vote: Vote) { @heard.add(vote) }
+
+pub fn Voter.has_ever_heard(self, vote: Vote) -> Bool { @heard.has(vote) or @forgotten.has(vote) }
+
+// Forgets the others' votes from this position on. It keeps what it has signed and its
+// certificates, since the others may have acted on those, and going back on them would be as bad as
+// lying.
+pub fn Voter.forget_from(edit self, position: Position) {
+  lost = @heard.filter(vote => vote.sender != @id and vote.ballot.position >= position)
+  @heard.remove_all(lost)
+  @forgotten.add_all(lost)
+}
 
 // The first round: backs at most one entry for each position of the current view.
 pub fn Voter.back(edit self, ballot: Ballot) -> Vote? {

@@ -63,3 +63,28 @@ test "its certificate binds it in the next view" {
   expect voter.back(closing(1, view: 1))?.phase == :pre_prepare
   expect voter.back(closing(2, view: 1, position: 1)) is not none
 }
+
+test "it forgets the others' votes from a position on, and counts them when they come again" {
+  (before, after) = (closing(1), closing(2, position: 1))
+  var voter = backed_by([:r0, :r1, :r2], after)
+  voter.hear(backing(:r0, before))
+  voter.forget_from(1)
+  expect voter.heard == Set.of([backing(:r0, before), backing(:r1, after)])
+  expect voter.has_ever_heard(backing(:r2, after)) and not voter.has_ever_heard(backing(:r3, after))
+
+  voter.hear(backing(:r0, after))
+  expect voter.commit(after) is none
+  voter.hear(backing(:r2, after))
+  expect voter.commit(after) == commitment(:r1, after)
+}
+
+test "forgetting frees it from no vote, and loses no certificate" {
+  var voter = backed_by([:r0, :r1, :r3], closing(1))
+  _ = voter.commit(closing(1))
+  voter.forget_from(0)
+  expect voter.back(closing(2)) is none
+  expect voter.has_signed(backing(:r1, closing(1)))
+    and voter.has_signed(commitment(:r1, closing(1)))
+  expect voter.leave_for(1)?.prepared
+    == [Certificate { ballot: closing(1), voters: [:r0, :r1, :r3] }]
+}
