@@ -31,6 +31,7 @@ pub type Event<V> =
   | left_for(View, Cause)
   | entered(V)
   | rejected(V, Flaw)
+  | restarted
   | accepted(Answer)
 
 pub table Cause | reason: Str {

@@ -18,6 +18,6 @@ pub fn Milestones.note(edit self, by: Address, event: Event<Version>) {
     :accepted(answer) => @accepted[(answer.request.client, answer.request.number)] = answer.outcome
     :caught(first, _) => if by is :replica(id) { @caught.add((id, primary_of(first.view))) }
     :rejected(version, _) => if by is :replica(id) { @rejected.add((id, version.view)) }
-    :left_for(_, _) | :entered(_) => {}
+    :left_for(_, _) | :entered(_) | :restarted => {}
   }
 }

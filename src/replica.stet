@@ -1,5 +1,5 @@
 // One replica: it orders requests by three rounds of messages, and executes them in that order.
-part replica_views, replica_resending
+part replica_views, replica_resending, replica_restarting
 
 import ./evidence { NewView, ViewChange, ballots_in, has_no_ties, plan_from }
 import ./messages { Address, Cause, Message, Outbox, Status }

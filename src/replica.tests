@@ -233,3 +233,91 @@ test "a proposal that was outside the window is backed when it's resent" {
   _ = backup.feed([proposal] + commitments(ballot_for(0, 0)))
   expect backup.feed([proposal]) == [:vote(backing(:r1, ballot_for(1, window)))]
 }
+
+fn Replica.reboot(edit self) {
+  var out = Outbox { owner: :replica(@voter.id) }
+  @restart(edit out)
+  expect out.envelopes.is_empty() and out.events == [:restarted]
+}
+
+test "a restart forgets a request until it's repeated, and then both timers count from zero" {
+  var backup = Replica(:r2)
+  _ = backup.feed([:request(opening(0))])
+  expect backup.view_after(base_timeout - 1) == 0
+  backup.reboot()
+  expect backup.view_after(each(0, 1000)) == 0
+  _ = backup.feed([:request(opening(0))])
+  expect backup.view_after(base_timeout - 1) == 0 and backup.view_after(1) == 1
+}
+
+test "a restart forgets the requests that a primary held back" {
+  var primary = Replica(:r0)
+  _ = primary.feed(List.filled_by(window, n => Message.request(opening(n))))
+  primary.reboot()
+  expect primary.feed(commitments(ballot_for(0, 0))) is [:reply(_)]
+  expect primary.feed([:request(opening(window - 1))])
+    == [:vote(backing(:r0, ballot_for(window - 1, window / 2)))]
+}
+
+test "a restart forgets what's decided but not executed, until all its commits come again" {
+  later = commitments(ballot_for(1, 1))
+  var backup = Replica(:r1)
+  _ = backup.feed(later)
+  backup.reboot()
+  expect backup.feed(commitments(ballot_for(0, 0))) == [opened(0, 1)]
+  expect backup.feed(later[..2]) == [] and backup.feed(later[2..]) == [opened(1, 2)]
+}
+
+test "a restart forgets a proposal that came before its view" {
+  var backup = Replica(:r1)
+  _ = backup.feed([:vote(backing(:r2, ballot_for(0, 0, view: 2)))])
+  backup.reboot()
+  expect backup.feed([second_view([])]) == [:view_change(Frozen.of(leaving(:r1, 2)))]
+}
+
+test "after a restart it resends the commits for what it executed, and its own open votes" {
+  (done, open) = (ballot_for(0, 0), ballot_for(1, 1))
+  var backup = Replica(:r1)
+  _ = backup.feed(commitments(done) + [:vote(backing(:r0, open))])
+  backup.reboot()
+  expect backup.feed([status_at(0)], from: :r3) == commitments(done) + [:vote(backing(:r1, open))]
+  expect backup.feed([:request(opening(0))]) == [opened(0, 1)]
+}
+
+test "after a restart it backs no second story, and catches the primary once it has seen both" {
+  (first, second) = (backing(:r0, ballot_for(0, 0)), backing(:r0, ballot_for(1, 0)))
+  var backup = Replica(:r1)
+  _ = backup.feed([:vote(first)])
+  backup.reboot()
+  expect backup.feed([:vote(second)]) == []
+  expect backup.feed([:vote(first)]).last() == :view_change(Frozen.of(leaving(:r1, 1)))
+}
+
+test "a restart keeps the proposal for a position that's executed" {
+  (first, second) = (ballot_for(0, 0), ballot_for(1, 0))
+  var backup = Replica(:r1)
+  _ = backup.feed([Message.vote(backing(:r0, first))] + commitments(first))
+  backup.reboot()
+  _ = backup.feed([:vote(backing(:r0, second))])
+  expect backup.voter.view == 1
+}
+
+test "a restart keeps the view that it's waiting for, and gives that a whole timeout" {
+  var backup = Replica(:r1)
+  _ = backup.feed([
+    :view_change(Frozen.of(leaving(:r0, 2))),
+    :view_change(Frozen.of(leaving(:r3, 2))),
+  ])
+  expect backup.view_after(3 * base_timeout - 1) == 2
+  backup.reboot()
+  expect not backup.voter.is_active()
+  expect backup.view_after(3 * base_timeout - 1) == 2 and backup.view_after(1) == 3
+}
+
+test "a restart doesn't move the tick at which its status goes out" {
+  var backup = Replica(:r1), out = Outbox { owner: :replica(:r1) }
+  _ = backup.view_after(9)
+  backup.reboot()
+  backup.tick(edit out)
+  expect out.envelopes.map(envelope => envelope.message) == List.filled(3, status_at(0))
+}

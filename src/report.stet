@@ -98,6 +98,7 @@ fn event_lines(who: Str, event: Event<Version>) -> List<Text> {
     :left_for(view, cause) => ["{who} leaves for view {view}: {cause.reason}"]
     :entered(version) => ["{who} checks the plan and enters {version_text(version)}"]
     :rejected(version, flaw) => ["{who} rejects {version_text(version)}: {flaw.reason}"]
+    :restarted => ["{who} restarts"]
     :accepted(answer) => [
       "{who} accepts \"{outcome_text(answer.outcome)}\" from {answer.first} and {answer.second}"
         + ", for {request_text(answer.request)}",

@@ -358,6 +358,7 @@ fn Simulation.with_version(self, event: Event<NewView>) -> Event<Version> {
     :rejected(new_view, flaw) => :rejected(@version_of(new_view), flaw)
     :caught(first, second) => :caught(first, second)
     :left_for(view, cause) => :left_for(view, cause)
+    :restarted => :restarted
     :accepted(answer) => :accepted(answer)
   }
 }

@@ -1,0 +1,14 @@
+// A restart: the replica loses its work in progress, and keeps its word.
+part of replica
+
+pub fn Replica.restart(edit self, edit out: Outbox) {
+  executed = @service.log.size
+  @voter.forget_from(executed)
+  @proposals.retain((slot, _) => slot.1 < executed)
+  @decided.clear()
+  @pending.clear()
+  @waiting.clear()
+  @unproposed.clear()
+  (@ticks_stalled, @ticks_waited) = (0, 0)
+  out.events.push(:restarted)
+}
