@@ -86,6 +86,7 @@ separators, and its marks that change the direction of text.
 | `ann: open TITLE`, `ann: assign 1 bo`, `ann: close 1` | A client makes a request, once its earlier ones are answered. |
 | `lie REPLICA LIE [to NODE...]` | The replica starts this lie, to those nodes or to everyone. Lies add up, in any order. |
 | `behave REPLICA` | It stops lying. Any other liar goes on. |
+| `restart REPLICA` | It stops and starts again at once, and loses its work in progress, as "Restarts" below says. |
 | `drop KIND [from NODE...] [to NODE...]` | The network drops these messages. KIND is `all`, `request`, `pre-prepare`, `prepare`, `commit`, `view-change`, `new-view`, `reply` or `status`. |
 | `cut NODE` | It drops all that goes to or from the node. |
 | `loss PERCENT` | It loses messages at random. |
@@ -107,6 +108,24 @@ separators, and its marks that change the direction of text.
 | `thin-evidence` | As new primary, counts one replica's evidence three times. |
 | `bad-plan` | As new primary, blanks the plan's last request, or pads a plan that has none. |
 | `forge` | Signs votes, replies and certificates in the others' names. The simulator refuses them. |
+
+## Restarts
+
+`restart r2` takes no time and sends nothing. It gets a line in the timeline, unless r2 is a liar:
+
+    30  r2 restarts
+
+- The replica forgets the requests that it's waiting to execute, and the others' proposals and votes
+  for positions that it hasn't executed. It picks these up afresh, as clients repeat their requests and
+  the others resend what it lacks.
+- Its timeouts count from zero again. Its status still goes out on every tenth tick of the run.
+- It keeps everything else, such as its log, tickets and answers, and the view that it's in or waiting
+  for. That includes its own proposals and votes, and the certificate behind each of its commits.
+  Without those it could contradict itself, and honest replicas could diverge.
+- Messages on their way to or from it still arrive, and the network's faults and any lies stay in force.
+
+A restart doesn't make a replica a liar, and isn't progress. Any replica may restart, any number of
+times, and all four may on one tick. What it caught or rejected before still meets an expectation.
 
 ## Expectations
 

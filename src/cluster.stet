@@ -147,6 +147,12 @@ pub fn Cluster.tick(edit self, id: ReplicaId) -> Outbox {
   out
 }
 
+pub fn Cluster.restart(edit self, id: ReplicaId) -> Outbox {
+  var out = Outbox { owner: :replica(id) }
+  @replicas[Int(id)].restart(edit out)
+  out
+}
+
 pub fn Cluster.deliver(edit self, envelope: Envelope) -> Outbox {
   // A message is refused just when a signature in it is forged, and then it changes nothing.
   claim succeeds

@@ -159,6 +159,32 @@ test "expectations add their UNMET lines to the report, and excuse no false repl
   })
 }
 
+test "an honest replica's restart gets a line, and the run goes on" with scenarios {
+  name = each(
+    "restart-when-idle",
+    "restart-after-catch",
+    "restart-timeouts",
+    "restart-forgets-votes",
+    "restart-while-waiting",
+    "client-called-restart",
+  )
+  with_tool(() => {
+    expect run_command("", input: sample("{name}.txt"))
+      == CommandResult { exit_code: 0, stdout: sample("{name}.out") }
+  })
+}
+
+test "a restart of anything but one replica is refused" with scenarios {
+  (script, complaint) = each(
+    ("ann: open Login fails\nrestart ann\n", `line 2: expected r0, r1, r2 or r3, but found "ann"`),
+    ("restart r1 r2\n", `line 1: expected restart REPLICA, but found "restart r1 r2"`),
+  )
+  with_tool(() => {
+    expect run_command("", input: script)
+      == CommandResult { exit_code: 2, stderr: "pbft: {complaint}\n" }
+  })
+}
+
 fn pick(edit rng: random.Rng, choices: [Str]) -> Text { choices[rng.below(choices.size)] }
 
 // r0 and r1 may lie, so only r2 and r3 are asked about.

@@ -66,6 +66,7 @@ fn parse_line(line: Str, line_number: Int, context: Context) -> List<Step> {
   match words {
     ["lie", liar, lie, ..] => [:lie(tactic(replica(liar), lie, words[3..], clients))]
     ["behave", liar] => [:behave(replica(liar))]
+    ["restart", name] => [:restart(replica(name))]
     ["drop", kind, ..] => [:drop(filter(kind, words[2..], clients))]
     ["cut", name] => {
       node = address(name, clients)
@@ -90,6 +91,7 @@ fn parse_line(line: Str, line_number: Int, context: Context) -> List<Step> {
 table usage(step: Str) -> Str {
   "lie"              => "lie REPLICA LIE [to NODE...]"
   "behave"           => "behave REPLICA"
+  "restart"          => "restart REPLICA"
   "drop"             => "drop KIND [from NODE...] [to NODE...]"
   "cut"              => "cut NODE"
   "loss"             => "loss PERCENT"
@@ -97,7 +99,7 @@ table usage(step: Str) -> Str {
   "wait"             => "wait TICKS"
   "expect"           => "expect CLIENT#N OUTCOME, or expect REPLICA CONDITION"
   "heal" or "settle" => "nothing after the first word"
-  else               => "CLIENT: REQUEST, expect, lie, behave, drop, cut, loss, delay, heal, wait or settle"
+  else               => "CLIENT: REQUEST, expect, lie, behave, restart, drop, cut, loss, delay, heal, wait or settle"
 }
 
 fn operation(text: Str) -> Operation {

@@ -8,6 +8,7 @@ test "every kind of step" {
     bo : assign 1 cy
     ann:close 1
     behave r0
+    restart r2
     drop all
     drop pre-prepare from r0 to r1 r2
     drop reply to ann
@@ -25,6 +26,7 @@ test "every kind of step" {
     :ask("bo", :assign(1, "cy")),
     :ask("ann", :close(1)),
     :behave(:r0),
+    :restart(:r2),
     :drop(Filter {}),
     :drop(Filter { kind: :pre_prepare, from: [:replica(:r0)], to: [:replica(:r1), :replica(:r2)] }),
     :drop(Filter { kind: :reply, to: [:client("ann")] }),
@@ -55,6 +57,8 @@ test complaint {
   "lie r0"              => `3: expected lie REPLICA LIE [to NODE...], but found "lie r0"`
   "lie r0 equivocate"   => "3: say who hears the other story, as in: equivocate to r3"
   "lie r0 silent r1"    => `3: expected to NODE..., but found "r1"`
+  "restart"             => `3: expected restart REPLICA, but found "restart"`
+  "restart r4"          => `3: expected r0, r1, r2 or r3, but found "r4"`
   "drop all from to r1" => `3: expected from NODE..., but found "from"`
   "cut bo"              => `3: expected r0, r1, r2, r3 or a client of this script, but found "bo"`
   "loss 101"            => `3: expected a percentage up to 100, but found "101"`

@@ -22,6 +22,7 @@ pub type Step =
   | ask(client: Text, Operation)
   | lie(Tactic)
   | behave(ReplicaId)  // Ends its lies. It still counts as a liar.
+  | restart(ReplicaId)
   | delay(Delay)
   | loss(Percent)
   | drop(Filter)
@@ -239,6 +240,7 @@ fn Simulation.perform(edit self, step: Step) {
     :ask(client, operation) => @dispatch(@cluster.ask(client, operation))
     :lie(tactic) => @adversary.tactics.push_unique(tactic)
     :behave(id) => @adversary.tactics.retain(tactic => tactic.liar != id)
+    :restart(id) => @dispatch(@cluster.restart(id))
     :delay(delay) => @network.delay = delay
     :loss(percent) => @network.loss = percent
     :drop(filter) => @network.filters.push(filter)

@@ -1,0 +1,28 @@
+ tick
+   30  r1 restarts
+   30  r2 restarts
+   30  r3 restarts
+   82  r1 leaves for view 1: progress has stopped
+   83  r2 leaves for view 1: progress has stopped
+   83  r3 leaves for view 1: progress has stopped
+   84  r1 announces view 1, on evidence from r1, r2, r3
+         nothing was prepared, so the plan is empty
+   84  r1 checks the plan and enters view 1
+   85  r2 checks the plan and enters view 1
+   87  r3 checks the plan and enters view 1
+   92  ann accepts "opened ticket 1" from r1 and r2, for ann#1 open Login fails
+
+Replicas
+  r0  liar
+  r1  in view 1, executed 1 position
+  r2  in view 1, executed 1 position
+  r3  in view 1, executed 1 position
+
+Log at r1
+  0  ann#1 open Login fails
+
+Tickets at r1
+  1  Login fails (open, unassigned)
+
+92 ticks, 141 messages (0 lost, 0 forged)
+The honest replicas agree, and every accepted reply is true.
