@@ -24,6 +24,7 @@ pub type Replica {
   proposals: Map<(View, Position), Entry> = Map(),  // The first that it heard for each position.
   unproposed: Deque<Request> = Deque(),             // Only the primary has any.
   next_position: Position = 0,
+  proposed_before_restart: Set<Entry> = Set(),  // In this view, and not executed by then.
   // The latest view change from each replica.
   departures: Map<ReplicaId, Frozen<ViewChange>> = Map(),
   announced: Frozen<NewView>? = none,  // The last view that it announced as primary.
@@ -125,7 +126,9 @@ fn Replica.on_request(edit self, request: Request, edit out: Outbox) {
   if @service.state.outcomes.has(request) { return @reply_to(request, edit out) }
   if not @pending.add(request) { return }
   @waiting.push_back(request)
-  if @is_primary() { @unproposed.push_back(request) }
+  if @is_primary() and not @proposed_before_restart.has(:request(request)) {
+    @unproposed.push_back(request)
+  }
 }
 
 // A repeated vote is handled again, since a proposal may have been outside the window the first

@@ -321,3 +321,22 @@ test "a restart doesn't move the tick at which its status goes out" {
   backup.tick(edit out)
   expect out.envelopes.map(envelope => envelope.message) == List.filled(3, status_at(0))
 }
+
+test "a restarted primary resends its proposal, and gives no position or request out twice" {
+  proposal = Message.vote(backing(:r0, ballot_for(0, 0)))
+  var primary = Replica(:r0)
+  _ = primary.feed([:request(opening(0))])
+  for _ in 0..each(1, 2) { primary.reboot() }
+  expect primary.feed([:request(opening(1)), :request(opening(0))])
+    == [:vote(backing(:r0, ballot_for(1, 1)))]
+  expect primary.feed([status_at(0)], from: :r3).first() == proposal
+}
+
+test "what a primary proposed before a restart doesn't hold it back in a later view" {
+  var primary = Replica(:r0)
+  _ = primary.feed([:request(opening(0))])
+  primary.reboot()
+  changes = [ReplicaId.r1, :r2].map(id => Message.view_change(Frozen.of(leaving(id, 4))))
+  _ = primary.feed(changes, from: :r0)
+  expect primary.feed([:request(opening(0))]) == [:vote(backing(:r0, ballot_for(0, 0, view: 4)))]
+}

@@ -147,6 +147,7 @@ fn Replica.start_view(edit self, plan: [Entry], edit out: Outbox) {
 
   @next_position = plan.size
   @unproposed.clear()
+  @proposed_before_restart.clear()
   if not @is_primary() { return }
   planned = Set.of(plan)
   for request in @waiting {
