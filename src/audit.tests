@@ -60,7 +60,10 @@ fn model_outcomes(requests: [Request]) -> Map<Request, Outcome> {
 
 fn check_random_script(seed: u64, liar: ReplicaId) {
   var rng = random.new(seed)
-  steps = List.filled_by(40, _ => random_step(edit rng, liar))
+  check_script(List.filled_by(40, _ => random_step(edit rng, liar)), seed)
+}
+
+fn check_script(steps: [Step], seed: u64) {
   run = play(steps + [:heal], Settings { seed })
   expect Audit.of(run) == clean
   expect run.timeline.all(record => record.happening is not :gave_up)
@@ -89,6 +92,31 @@ test "a liar that shows its new view to one replica doesn't strand the other two
   check_random_script(327705, :r1)
 }
 
+// Has up to four replicas restart after each step, and a few ticks into each wait.
+fn with_restarts(steps: [Step], seed: u64) -> List<Step> {
+  var rng = random.new(~seed), restarted = List<Step>()
+  for step in steps {
+    if step is :wait(ticks) {
+      early = min(ticks, u32(rng.below(10)))
+      restarted.extend([:wait(early), :restart(ReplicaId.all[rng.below(4)]), :wait(ticks - early)])
+    } else {
+      restarted.push(step)
+    }
+
+    if rng.chance(0.3) {
+      restarted.extend(rng.sample(ReplicaId.all, rng.between(1, 4)).map(id => Step.restart(id)))
+    }
+  }
+
+  restarted
+}
+
+test "clients get those answers however the replicas restart" (seed: u64, liar: ReplicaId) {
+  set_time_limit(120s)
+  var rng = random.new(seed)
+  check_script(with_restarts(List.filled_by(40, _ => random_step(edit rng, liar)), seed), seed)
+}
+
 fn script_of_many_liars(seed: u64) -> List<Step> {
   var rng = random.new(seed)
   List.filled_by(40, _ => {
@@ -99,7 +127,8 @@ fn script_of_many_liars(seed: u64) -> List<Step> {
 
 test "however many replicas lie, the run ends, and each request is accounted for" (seed: u64) {
   set_time_limit(120s)
-  steps = script_of_many_liars(seed)
+  plain = script_of_many_liars(seed)
+  steps = each(plain, with_restarts(plain, seed))
   run = play(steps, Settings { seed, patience: 200 })
   expect run.cluster.answers.size + Audit.of(run).unanswered.size
     == steps.count(step => step is :ask(_, _))
@@ -110,7 +139,8 @@ test "a vote, a view change or a reply counts only if the replica that it names 
   forger: ReplicaId,
 ) {
   set_time_limit(120s)
-  steps = [Step.lie(Tactic { liar: forger, lie: :forge })] + script_of_many_liars(seed)
+  plain = [Step.lie(Tactic { liar: forger, lie: :forge })] + script_of_many_liars(seed)
+  steps = each(plain, with_restarts(plain, seed))
   run = play(steps, Settings { seed, patience: 200, is_traced: true })
   var sent = Set<(ReplicaId, Message)>()
   for record in run.timeline {
@@ -128,7 +158,7 @@ test "a vote, a view change or a reply counts only if the replica that it names 
 
   for id in ReplicaId.all {
     voter = run.replica(id).voter
-    for vote in voter.heard {
+    for vote in voter.heard.union(voter.forgotten) {
       expect vote.sender == id or sent.has((vote.sender, :vote(vote)))
     }
 

@@ -193,10 +193,15 @@ test "a liar that makes up its own messages can't crash or stall the others" (
   liar: ReplicaId,
 ) {
   set_time_limit(120s)
+  has_restarts = each(false, true)
   var siege = Siege { liar, cluster: Cluster([liar]), rng: random.new(seed) }
   for name in ["ann", "bo", "ann", "bo"] { _ = siege.cluster.ask(name, request.operation) }
   for tick in 0..3000 {
     if siege.cluster.answers.size == 4 { break }
+    if has_restarts and tick < 300 and siege.rng.chance(0.1) {
+      _ = siege.cluster.restart(ReplicaId.all[siege.rng.below(4)])
+    }
+
     siege.pass_tick(loss: if tick < 300 { 0.7 } else { 0.0 })
   }
 

@@ -192,7 +192,7 @@ fn random_line(edit rng: random.Rng) -> Text {
   client = pick(edit rng, ["ann", "bo"])
   id = pick(edit rng, ["r2", "r3"])
   number = rng.below(3)
-  match rng.below(12) {
+  match rng.below(13) {
     0 => "{client}: {pick(edit rng, ["open A", "close 1", "assign 1 ops:cy"])}"
     1 => "lie r{number % 2} {pick(edit rng, ["equivocate to r3", "bad-plan to r3", "false-reply"])}"
     2 => pick(edit rng, ["drop commit", "drop new-view to r2", "cut r0", "heal", "heal"])
@@ -201,6 +201,7 @@ fn random_line(edit rng: random.Rng) -> Text {
     8 => "expect {id} {pick(edit rng, ["in view", "waiting for view"])} {number}"
     9 => "expect {id} executed {number}"
     10 => "expect {id} caught r{number % 2}"
+    11 => "restart r{rng.below(4)}"
     else => "expect {id} rejected view {number}"
   }
 }

@@ -357,3 +357,90 @@ test "only the replica that rejected some version of a view has rejected that vi
   expect play(steps + [:settle, expects(:rejected(id, view))]).found()
     == if id == :r3 and view == 1 { [] } else { [Found.not_yet] }
 }
+
+fn restarts(ids: [ReplicaId]) -> List<Step> { ids.map(id => Step.restart(id)) }
+
+fn steady() -> Step { :delay(Delay { least: 1, most: 1 }) }
+
+test "restarts at any point of a request cost neither a view nor a position" (
+  seed: u64,
+  ids: List<ReplicaId>,
+) {
+  steps = [opens("ann"), :wait(u32(each(0..13)))] + restarts(ids)
+  run = play(steps, Settings { seed })
+  expect run.outcomes() == [:opened(1)]
+  expect run.views() == [0, 0, 0, 0] and run.log_sizes() == [1, 1, 1, 1]
+}
+
+test "a request that one replica executed keeps its position, though the others restart" {
+  others = [ReplicaId.r0, :r1, :r2]
+  unaware = Step.drop(Filter { kind: :commit, to: others.map(id => Address.replica(id)) })
+  first = [unaware, opens("ann"), :wait(15)] + cut_off(:r3) + restarts(others)
+
+  // Only bo is heard, and with no commits arriving, the others change view without r3.
+  second = [Step.drop(Filter { from: [:client("ann")] }), opens("bo"), :wait(60), :heal]
+  run = play(first + second)
+  expect run.outcomes().size == 2 and run.replica(:r2).voter.planned() == 2
+  expect ReplicaId.all.all(id => run.entries(id)[..2] == run.entries(:r3)[..2])
+}
+
+test "a replica that restarts can't be talked into the primary's other story" {
+  (r1, r2, r3) = (Address.replica(:r1), Address.replica(:r2), Address.replica(:r3))
+
+  // r1 executes ann's request on r2's vote, and then r2 hears only the story that r3 was told.
+  steps: List<Step> = [
+    steady(),
+    lies(:r0, :equivocate, [:r3]),
+    :drop(Filter { from: [r3] }),
+    :drop(Filter { from: [r1, r2], to: [r3] }),
+    :drop(Filter { kind: :commit, to: [r2, :replica(:r0)] }),
+    opens("ann"),
+    :wait(6),
+    :restart(:r2),
+    lies(:r0, :equivocate, [:r2]),
+    :heal,
+    :drop(Filter { from: [r1] }),
+    :drop(Filter { kind: :commit, to: [:replica(:r0)] }),
+    :drop(Filter { from: [r2], to: [r3], kind: :pre_prepare }),
+    :wait(30),
+    :heal,
+  ]
+  run = play(steps)
+  expect run.outcomes() == [:opened(1)]
+  expect run.honest_ids().all(id => run.entries(id)[0] is :request(_))
+}
+
+test "a vote that a replica passed on still arrives after it has restarted and forgotten it" {
+  liars = each(List<ReplicaId>(), [ReplicaId.r1])
+  steps: List<Step> = [
+    steady(),
+    :drop(Filter { kind: :commit }),
+    :drop(Filter { kind: :pre_prepare, from: [:replica(:r0), :replica(:r2)], to: [:replica(:r3)] }),
+    opens("ann"),
+    :wait(11),
+  ]
+  var run = start(steps + [:restart(:r1)], liars, Settings {})
+  expect run.replica(:r3).voter.backed.is_empty()
+  run.advance()
+  expect run.replica(:r3).voter.backed.size == 1 and run.forgeries.is_empty()
+}
+
+test "a liar forgets as any replica does, and goes on lying" {
+  steps: List<Step> = [lies(:r3, :forge), :drop(Filter { kind: :commit }), opens("ann"), :wait(15)]
+  var run = start(steps + [:restart(:r3)], [:r3], Settings {})
+  expect run.replica(:r3).voter.heard.all(vote => vote.sender == :r3)
+  expect not run.events().has(:restarted)
+
+  forged = run.forgeries.values().sum()
+  run.perform(:wait(15))
+  expect run.forgeries.values().sum() > forged
+}
+
+test "a restart doesn't undo a rejection, or the network's faults" {
+  steps = [lies(:r1, :bad_plan), :drop(Filter { kind: :commit }), opens("ann"), :wait(60)]
+  run = play(steps + restarts(ReplicaId.all) + [expects(:rejected(:r2, 1))], Settings {
+    patience: 50,
+  })
+
+  expect run.found() == [] and run.outcomes() == [] and run.now == 60 + 50
+}
