@@ -18,11 +18,12 @@ const window = 64
 pub type Replica {
   pub readonly voter: Voter,
   pub readonly service: Service,
-  decided: Map<Position, Ballot> = Map(),           // These wait for the positions before them.
-  pending: Set<Request> = Set(),                    // Heard from their clients, but not executed.
-  waiting: Deque<Request> = Deque(),                // Oldest first. The first isn't executed yet.
+  decided: Map<Position, Ballot> = Map(),  // These wait for the positions before them.
+  pending: Set<Request> = Set(),  // Heard from their clients, but not executed.
+  waiting: Deque<Request> = Deque(),  // Oldest first. The first isn't executed yet.
   proposals: Map<(View, Position), Entry> = Map(),  // The first that it heard for each position.
-  unproposed: Deque<Request> = Deque(),             // Only the primary has any.
+  proposals_kept: Size = 0,  // This many at its start outlasted the last restart.
+  unproposed: Deque<Request> = Deque(),  // Only the primary has any.
   next_position: Position = 0,
   proposed_before_restart: Set<Entry> = Set(),  // In this view, and not executed by then.
   // The latest view change from each replica.

@@ -1,5 +1,5 @@
 import ./evidence { Certificate }
-import ./protocol { commitment }
+import ./protocol { Phase, commitment }
 
 fn opening(number: Size) -> Request {
   Request { client: "ann", number, operation: :open("Slow search") }
@@ -339,4 +339,24 @@ test "what a primary proposed before a restart doesn't hold it back in a later v
   changes = [ReplicaId.r1, :r2].map(id => Message.view_change(Frozen.of(leaving(id, 4))))
   _ = primary.feed(changes, from: :r0)
   expect primary.feed([:request(opening(0))]) == [:vote(backing(:r0, ballot_for(0, 0, view: 4)))]
+}
+
+test "each restart forgets just the others' votes and the proposals that are past the log" (
+  rounds: List<List<(ReplicaId, Phase, u8)>>,
+) {
+  var backup = Replica(:r1)
+  for round in rounds {
+    for (sender, phase, number) in round {
+      ballot = ballot_for(number % 6, number % 6)
+      _ = backup.feed(
+        if number % 5 == 0 { commitments(ballot) } else { [:vote(Vote { sender, phase, ballot })] }
+      )
+    }
+
+    executed = backup.service.log.size
+    votes = backup.voter.heard.filter(vote => vote.sender == :r1 or vote.ballot.position < executed)
+    proposals = backup.proposals.filter((slot, _) => slot.1 < executed)
+    backup.reboot()
+    expect backup.voter.heard == votes and backup.proposals == proposals
+  }
 }

@@ -4,7 +4,7 @@ part of replica
 pub fn Replica.restart(edit self, edit out: Outbox) {
   executed = @service.log.size
   @voter.forget_from(executed)
-  @proposals.retain((slot, _) => slot.1 < executed)
+  @forget_proposals_from(executed)
   @decided.clear()
   @pending.clear()
   @waiting.clear()
@@ -21,4 +21,14 @@ pub fn Replica.restart(edit self, edit out: Outbox) {
   }
 
   out.events.push(:restarted)
+}
+
+// What outlasted one restart outlasts the rest, so this only looks at what has come since.
+fn Replica.forget_proposals_from(edit self, position: Position) {
+  for at in reverse @proposals_kept..@proposals.size {
+    slot = @proposals.key_at(at)
+    if slot.1 >= position { @proposals.swap_remove(slot) }
+  }
+
+  @proposals_kept = @proposals.size
 }

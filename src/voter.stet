@@ -17,6 +17,9 @@ pub type Voter {
   pub readonly committed: Set<Ballot>,
   pub readonly view_changes: Map<View, ViewChange>,
   prepared: Map<Position, Certificate>,
+  // This many at the start of `heard` outlasted the last restart. The log only grows, so they'll
+  // outlast the next one too, and it needn't look at them.
+  votes_kept: Size = 0,
 }
   // It backs a ballot only in a view that it has entered, and never against that view's plan.
   claim every view, mandate in @mandates { mandate.view == view and view <= @view }
@@ -109,9 +112,14 @@ pub fn Voter.has_ever_heard(self, vote: Vote) -> Bool { @heard.has(vote) or @for
 // certificates, since the others may have acted on those, and going back on them would be as bad as
 // lying.
 pub fn Voter.forget_from(edit self, position: Position) {
-  lost = @heard.filter(vote => vote.sender != @id and vote.ballot.position >= position)
-  @heard.remove_all(lost)
-  @forgotten.add_all(lost)
+  for at in reverse @votes_kept..@heard.size {
+    vote = copy @heard.key_at(at)
+    if vote.sender == @id or vote.ballot.position < position { continue }
+    @heard.swap_remove(vote)
+    @forgotten.add(vote)
+  }
+
+  @votes_kept = @heard.size
 }
 
 // The first round: backs at most one entry for each position of the current view.
