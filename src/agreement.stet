@@ -46,6 +46,7 @@ pub spec fn is_authentic(liars: [ReplicaId], replicas: Replicas) -> Bool {
   every id: ReplicaId {
     replicas[Int(id)].voter.id == id
       and (every vote in replicas[Int(id)].voter.heard { is_cast(liars, replicas, vote) })
+      and (every vote in replicas[Int(id)].voter.forgotten { is_cast(liars, replicas, vote) })
       and every _, mandate in replicas[Int(id)].voter.mandates {
         every change in mandate.evidence { is_sworn(liars, replicas, change) }
       }

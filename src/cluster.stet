@@ -150,6 +150,7 @@ pub fn Cluster.tick(edit self, id: ReplicaId) -> Outbox {
 pub fn Cluster.restart(edit self, id: ReplicaId) -> Outbox {
   var out = Outbox { owner: :replica(id) }
   @replicas[Int(id)].restart(edit out)
+  proof step_stays_authentic(@liars, old @replicas, @replicas, id, none)
   out
 }
 

@@ -9,7 +9,7 @@ import ./protocol {
 }
 import ./service { Service, keeps_outcomes }
 import ./tracker { keeps_tickets }
-import ./voter { Voter, grows, was_committed }
+import ./voter { Voter, forgets_nothing, grows, was_committed }
 
 // A backup ignores proposals this far past its log, or a liar could use one distant position to
 // make every later plan huge. A primary uses half of it, to leave room for backups that lag.
@@ -43,6 +43,7 @@ pub type Replica {
   claim every id, change in @departures { change.sender == id and change.is_well_formed() }
   claim if @announced is some(new_view) { new_view.is_valid() }
   claim every method { keeps_its_word(old self, self) }
+  claim every method except [restart] { forgets_nothing(old @voter, @voter) }
   claim every method {
     keeps_tickets(old @service.state.tracker.tickets, @service.state.tracker.tickets)
   }
@@ -51,6 +52,7 @@ pub type Replica {
 // Any vote or evidence that's new to the voter came in this message.
 pub spec fn learns_only(was: Voter, now: Voter, message: Message?) -> Bool {
   (every vote in now.heard { was.heard.has(vote) or message == :vote(vote) })
+    and (every vote in now.forgotten { was.has_ever_heard(vote) })
     and every view, mandate in now.mandates {
       was.mandates.get(view) == mandate
         or (message is some(:new_view(new_view)) and mandate.is_from(new_view))

@@ -1,11 +1,28 @@
 // A restart: the replica loses its work in progress, and keeps its word.
 part of replica
 
+// It's in or waiting for the same view, with the same log, tickets and answers.
+pub spec fn stands_as_before(was: Replica, now: Replica) -> Bool {
+  now.voter.view == was.voter.view
+    and identical(now.voter.mandates, was.voter.mandates)
+    and identical(now.service, was.service)
+}
+
 pub fn Replica.restart(edit self, edit out: Outbox) {
+  claim stands_as_before(old self, self)
+  claim out.envelopes == old out.envelopes
+
+  // It has no request left to wait for, and nothing decided. Only its timeouts start afresh.
+  claim @pending.is_empty()
+    and @waiting.is_empty()
+    and @unproposed.is_empty()
+    and @decided.is_empty()
+  claim @ticks_stalled == 0 and @ticks_waited == 0 and @age == old @age
+
   executed = @service.log.size
+  @decided.clear()
   @voter.forget_from(executed)
   @forget_proposals_from(executed)
-  @decided.clear()
   @pending.clear()
   @waiting.clear()
   @unproposed.clear()

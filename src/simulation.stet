@@ -9,7 +9,7 @@ import ./messages { Address, Envelope, Event, Message, Outbox }
 import ./milestones { Milestones }
 import ./network { Delay, Filter, Kind, Network, Percent, Tick, kind_of }
 import ./protocol { ReplicaId, Vote, backing, primary_of }
-import ./replica { Replica }
+import ./replica { Replica, stands_as_before }
 import ./tracker { Operation, Outcome }
 import ./versions { Version, Versions }
 import ./voter { Voter }
@@ -235,6 +235,18 @@ fn Simulation.perform(edit self, step: Step) {
   }
 
   claim if step is :check(_) { identical(self, old self) }
+
+  // A restart takes no time, sends nothing, and changes no replica's view, log, tickets or answers.
+  claim if step is :restart(restarted) {
+    @now == old @now
+      and identical(@network, old @network)
+      and @cluster.answers == old @cluster.answers
+      and every id: ReplicaId {
+        stands_as_before(old @cluster.replicas[Int(id)], @cluster.replicas[Int(id)])
+          and (id == restarted
+            or identical(@cluster.replicas[Int(id)], old @cluster.replicas[Int(id)]))
+      }
+  }
 
   match step {
     :ask(client, operation) => @dispatch(@cluster.ask(client, operation))

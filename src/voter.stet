@@ -27,7 +27,7 @@ pub type Voter {
     slot.0 == 0 or (@mandates.get(slot.0) is some(mandate) and allows(mandate.plan, slot.1, entry))
   }
   // It commits only to what a quorum has backed, and keeps a certificate that's at least as late.
-  claim every ballot in @committed { was_backed(@heard, ballot) }
+  claim every ballot in @committed { was_backed(@heard, @forgotten, ballot) }
   claim every ballot in @committed {
     @prepared.get(ballot.position) is some(certificate) and covers(certificate, ballot)
   }
@@ -44,6 +44,7 @@ pub type Voter {
     }
   }
   claim every method { grows(old self, self) }
+  claim every method except [forget_from] { forgets_nothing(old self, self) }
 
 pub spec fn allows(plan: [Entry], position: Position, entry: Entry) -> Bool {
   position >= plan.size or plan[position] == entry
@@ -53,21 +54,26 @@ pub spec fn covers(certificate: Certificate, ballot: Ballot) -> Bool {
   certificate.ballot.position == ballot.position and certificate.ballot.view >= ballot.view
 }
 
-pub spec fn was_backed(heard: Set<Vote>, ballot: Ballot) -> Bool {
-  holds_for_three(id => heard.has(backing(id, ballot)))
+pub spec fn was_backed(heard: Set<Vote>, forgotten: Set<Vote>, ballot: Ballot) -> Bool {
+  holds_for_three(id => heard.has(backing(id, ballot)) or forgotten.has(backing(id, ballot)))
 }
 
 pub spec fn was_committed(heard: Set<Vote>, ballot: Ballot) -> Bool {
   holds_for_three(id => heard.has(commitment(id, ballot)))
 }
 
-// A voter never takes back what it has signed, or forgets what it has heard.
+// A voter never takes back what it has signed, or loses track of what has reached it.
 pub spec fn grows(was: Voter, now: Voter) -> Bool {
   now.id == was.id
-    and (every vote in was.heard { now.heard.has(vote) })
+    and (every vote in was.heard { now.has_ever_heard(vote) })
+    and (every vote in was.forgotten { now.forgotten.has(vote) })
     and (every slot, entry in was.backed { now.backed.get(slot) == entry })
     and (every ballot in was.committed { now.committed.has(ballot) })
     and every view, change in was.view_changes { now.view_changes.get(view) == change }
+}
+
+pub spec fn forgets_nothing(was: Voter, now: Voter) -> Bool {
+  every vote in was.heard { now.heard.has(vote) }
 }
 
 // It has left for this view and is waiting to enter it, or hasn't got that far yet.
@@ -112,6 +118,20 @@ pub fn Voter.has_ever_heard(self, vote: Vote) -> Bool { @heard.has(vote) or @for
 // certificates, since the others may have acted on those, and going back on them would be as bad as
 // lying.
 pub fn Voter.forget_from(edit self, position: Position) {
+  claim identical(self, Voter {
+    ..old self,
+    heard: @heard,
+    forgotten: @forgotten,
+    votes_kept: @votes_kept,
+  })
+
+  claim every vote in old @heard {
+    if vote.sender == @id or vote.ballot.position < position { @heard.has(vote) }
+  }
+
+  claim every vote in @heard { (old @heard).has(vote) }
+  claim every vote in @forgotten { (old self).has_ever_heard(vote) }
+
   for at in reverse @votes_kept..@heard.size {
     vote = copy @heard.key_at(at)
     if vote.sender == @id or vote.ballot.position < position { continue }
