@@ -1,8 +1,8 @@
 # Four Replicas, One Liar
 
 A ticket tracker that four servers replicate by PBFT, and a simulator that tries to break it. You
-script the requests, the lies and the network's faults. The command prints the replies that clients
-accepted, and how each new view was rebuilt from its evidence.
+script the requests, the lies, the restarts and the network's faults. The command prints the replies
+that clients accepted, and how each new view was rebuilt from its evidence.
 
     stet build
     tmp/main scenarios/two-stories.txt
@@ -183,8 +183,8 @@ about steps that finish, so they don't rule out a panic or a stall.
 
 **Agreement**
 - With at most one liar, honest replicas never execute different requests at the same position, over
-  any number of view changes (`replicas_agree` in src/cluster.stet, argued in src/agreement.stet).
-  No replica takes back what it has executed.
+  any number of view changes and restarts (`replicas_agree` in src/cluster.stet, argued in
+  src/agreement.stet). No replica takes back what it has executed.
 - A client accepts a reply just when two distinct replicas match on it (src/client.stet). With at
   most one liar, an honest replica has that outcome for the request, and no honest replica has
   another (`answers_are_true`).
@@ -228,6 +228,13 @@ about steps that finish, so they don't rule out a panic or a stall.
 **Scripted lies** (`Simulation.perform`)
 - A lie stays in force from its `lie` step until a `behave` for that same replica, and no other step
   ends it. What a lie that's in force does to messages is only tested.
+
+**Restarts** (`Simulation.perform`, src/replica_restarting.stet)
+- The step changes no replica's view, log, tickets or answers, and nothing in any other replica. It
+  takes no time, and leaves the network as it was, with its faults and the messages on their way.
+- The replica keeps all that it has signed, and the votes for what it has executed. It's left with no
+  request to wait for, and with both timers at zero. That it forgets the others' proposals and votes,
+  and picks its work up again, is only tested.
 
 **The tracker** (src/tracker.stet, src/service.stet)
 - An open adds one unassigned ticket, with the next number. An assign or a close is refused just when
@@ -273,13 +280,16 @@ about steps that finish, so they don't rule out a panic or a stall.
 ## What's only tested
 
 - That anything gets done: requests are answered once the network heals, a primary that tells two
-  stories is caught, and a replica that lags catches up. Random scripts with one liar try this, and
-  compare the answers with a plain model. It relies on a replica's always hearing itself, which no
-  lie or network fault can change.
+  stories is caught, and a replica that lags catches up. Random scripts with one liar try this, with
+  and without restarts, and compare the answers with a plain model. It relies on a replica's always
+  hearing itself, which no lie, restart or network fault can change.
 - That a liar can't crash a replica. Besides the scripted lies, one test has a liar make up its own
   messages, with extreme numbers, while the rest arrive in a random order.
 - What counts as progress, and the tick at which a run gives up, against a plain model.
-- The window, and that resending stays cheap after a long log (test/resending.sh).
+- The window, and that resending and restarting stay cheap after a long log (test/resending.sh,
+  test/restarts.sh).
+- That a script with no restart gives the same report as before there were any, by the reports in
+  scenarios/.
 - That the report shows each version once, when it's first sent, and that a line which enters or
   rejects a view names the version that the replica checked. Random view changes with one or two liars
   compare the printed lines with the traced messages.
