@@ -8,16 +8,22 @@ pub spec fn stands_as_before(was: Replica, now: Replica) -> Bool {
     and identical(now.service, was.service)
 }
 
-pub fn Replica.restart(edit self, edit out: Outbox) {
-  claim stands_as_before(old self, self)
-  claim out.envelopes == old out.envelopes
+// It has no request to wait for and nothing decided, and its timeouts count from zero.
+pub spec fn has_no_work(replica: Replica) -> Bool {
+  replica.pending.is_empty()
+    and replica.waiting.is_empty()
+    and replica.unproposed.is_empty()
+    and replica.decided.is_empty()
+    and replica.ticks_stalled == 0
+    and replica.ticks_waited == 0
+}
 
-  // It has no request left to wait for, and nothing decided. Only its timeouts start afresh.
-  claim @pending.is_empty()
-    and @waiting.is_empty()
-    and @unproposed.is_empty()
-    and @decided.is_empty()
-  claim @ticks_stalled == 0 and @ticks_waited == 0 and @age == old @age
+pub fn Replica.restart(edit self, edit out: Outbox) {
+  claim stands_as_before(old self, self) and has_no_work(self) and @age == old @age
+  claim out.envelopes == old out.envelopes
+  claim every vote in old @voter.heard {
+    if vote.ballot.position < @service.log.size { @voter.heard.has(vote) }
+  }
 
   executed = @service.log.size
   @decided.clear()

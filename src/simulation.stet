@@ -9,7 +9,7 @@ import ./messages { Address, Envelope, Event, Message, Outbox }
 import ./milestones { Milestones }
 import ./network { Delay, Filter, Kind, Network, Percent, Tick, kind_of }
 import ./protocol { ReplicaId, Vote, backing, primary_of }
-import ./replica { Replica, stands_as_before }
+import ./replica { Replica, has_no_work, stands_as_before }
 import ./tracker { Operation, Outcome }
 import ./versions { Version, Versions }
 import ./voter { Voter }
@@ -247,6 +247,8 @@ fn Simulation.perform(edit self, step: Step) {
             or identical(@cluster.replicas[Int(id)], old @cluster.replicas[Int(id)]))
       }
   }
+
+  claim if step is :restart(id) { has_no_work(@cluster.replicas[Int(id)]) }
 
   match step {
     :ask(client, operation) => @dispatch(@cluster.ask(client, operation))
