@@ -179,21 +179,25 @@ hundred take about 280 MB. A million runs of one request take about 30 seconds.
 ## What's proved
 
 These hold for any messages that are delivered, in any order, and not just for the lies above. They're
-about steps that finish, so they don't rule out a panic or a stall.
+about steps that finish, so they don't rule out a panic or a stall. A replica that any `lie` line names
+is a liar for the whole run, so two that take turns to lie are two liars.
 
 **Agreement**
 - With at most one liar, honest replicas never execute different requests at the same position, over
   any number of view changes and restarts (`replicas_agree` in src/cluster.stet, argued in
-  src/agreement.stet). No replica takes back what it has executed.
-- A client accepts a reply just when two distinct replicas match on it (src/client.stet). With at
-  most one liar, an honest replica has that outcome for the request, and no honest replica has
-  another (`answers_are_true`).
+  src/agreement.stet). That relies on a restarted replica's keeping its own votes.
+- No replica takes back what it has executed.
+- A client accepts a reply only when two distinct replicas match on it (src/client.stet). That it
+  always does accept then is only tested.
+- With at most one liar, every accepted reply is true: an honest replica has that outcome for the
+  request, and none has another (`answers_are_true`).
 
 **Signatures,** which are simulated by asking the node that's named. These hold however many lie.
-- The cluster refuses a message just when it names an honest replica that never signed it, or invents
-  a request, even inside a certificate or a plan, and then it changes nothing (`Cluster.deliver`). A
-  liar's reply may name an invented request, but no client accepts that. The simulator also refuses a
-  signature that never reached the sender, even a fellow liar's, and that's only tested.
+- A message is refused if it forges an honest replica's signature or invents a request, even inside a
+  certificate or a plan, and then it changes nothing (`Cluster.deliver`). A liar's reply may name an
+  invented request, but no client accepts that.
+- A liar also can't pass on a signature that never reached it, even a fellow liar's, but that's only
+  tested. That an honest node's message is never refused is checked on every run.
 - A new view and a status have no signature of their own, so a replica goes by who sent them. No
   scripted lie changes that (`Adversary.intercept`). That the network doesn't is only tested.
 - No replica counts a vote or enters a view on evidence, and no client counts a reply, that was forged
@@ -203,7 +207,7 @@ about steps that finish, so they don't rule out a panic or a stall.
 
 **New views**
 - A new primary's plan is rejected unless it follows from well-formed evidence of three replicas, and
-  no replica backs an entry that's against the plan (src/evidence.stet, src/voter.stet).
+  no honest replica votes against the plan (src/evidence.stet, src/voter.stet).
 - With at most one liar, a replica that's handed a valid new view by its primary enters it and backs
   all of its plan, unless it has entered or passed that view already (`Cluster.deliver`). Sending those
   votes is only tested.
@@ -211,13 +215,13 @@ about steps that finish, so they don't rule out a panic or a stall.
   honest replica sends on receiving a message is valid (`Replica.receive`). That it sends one when it
   should is only tested.
 - A replica that checks an invalid new view says that it rejects it, and leaves for the next view if
-  it was waiting for that one (`Replica.on_new_view`). The check fails with a flaw that's really there
-  (`NewView.verify`).
-- When a replica checks a new view, it reports that very one, and says that it entered or rejected it
-  only if it did (src/replica_views.stet). The version that's looked up for a new view has just that
-  evidence and plan, and never comes to mean another (src/versions.stet). A plan that passes the check
-  has no position that the report counts as against the evidence (src/report.stet). Printing them is
-  only tested.
+  it was waiting for that one (`Replica.on_new_view`). With at most one liar, the check finds a flaw
+  that's really there (`NewView.verify`).
+- A replica says that it entered or rejected a new view only if it did, and names the very one that it
+  checked (src/replica_views.stet).
+- A version number always means the same evidence and plan (src/versions.stet).
+- No plan that passes the check has a position that counts as against the evidence (src/report.stet).
+- That the report prints the right flaw, version and marks is only tested.
 
 **Timeouts** (`Replica.tick`)
 - A replica has one timer for how long it has executed nothing, and one for its oldest request. While
@@ -234,7 +238,8 @@ about steps that finish, so they don't rule out a panic or a stall.
   takes no time, and leaves the network as it was, with its faults and the messages on their way.
 - The replica keeps all that it has signed, and the votes for what it has executed. It's left with no
   request to wait for, and with both timers at zero. That it forgets the others' proposals and votes,
-  and picks its work up again, is only tested.
+  and picks its work up again, is only tested. It isn't proved that a request gets just one position,
+  only that it takes effect once.
 
 **The tracker** (src/tracker.stet, src/service.stet)
 - An open adds one unassigned ticket, with the next number. An assign or a close is refused just when
@@ -249,16 +254,18 @@ about steps that finish, so they don't rule out a panic or a stall.
   every false answer, every unconfirmed one and every unanswered request, and no others. That a run
   waits for the honest replicas to catch up is only tested.
 - All of a UTF-8 script goes to the parser, and if that accepts it, just its steps go to the
-  simulator. Unless output is lost, the exit code is then 4 if there was a divergence or a false
-  answer, or else 5 if an expectation is unmet, or else 1 if an answer is unconfirmed or a request
-  wasn't answered, and otherwise 0. Under `--runs`, it's the first of those that any run has. It's 0
-  only if, in every run, no expectation is unmet, and every accepted reply is one that an honest
-  replica has and none contradicts.
+  simulator. That the parser reads the script rightly is only tested.
+- Unless output is lost, the exit code is 4 if there was a divergence or a false answer, or else 5 if
+  an expectation is unmet, or else 1 if an answer is unconfirmed or a request wasn't answered, and
+  otherwise 0. Under `--runs`, it's the first of those that any run has.
+- The exit code is 0 only if, in every run, no expectation is unmet and every accepted reply is true.
 - With at most one liar, there's no divergence, and no answer is false or unconfirmed
   (`harm_takes_two_liars`).
-- Unless output is lost, the whole report or summary is printed. A report's last line says that all is
-  well just when there's no divergence, and no answer is false or unconfirmed. The DIVERGED, FOOLED,
-  UNCONFIRMED, UNANSWERED and UNMET lines, and their order, are only tested.
+- Unless output is lost, the whole report or summary is printed. The DIVERGED, FOOLED, UNCONFIRMED,
+  UNANSWERED and UNMET lines, and their order, are only tested.
+- A report ends with "The honest replicas agree, and every accepted reply is true." just when there's
+  no divergence, and no answer is false or unconfirmed. That line can follow UNANSWERED or UNMET lines,
+  so go by the exit code to tell whether a run passed.
 
 **Expectations** (src/simulation.stet)
 - Two lists of steps that differ only in their expectations give the same run, apart from its list of
@@ -267,9 +274,9 @@ about steps that finish, so they don't rule out a panic or a stall.
 - Each expectation is judged after the steps above it and before those below, and the run lists just
   those that were judged unmet (`play`).
 - One that's judged met is true at that moment, by the replica's state or the timeline. One that's
-  judged unmet is false, or the timeline shows another outcome accepted for that request
-  (`Simulation.judge`). That the timeline has every acceptance, catch and rejection is only tested, and
-  so is what else an UNMET line says was found.
+  judged unmet is false, or the client accepted another outcome for that request (`Simulation.judge`).
+  That the timeline has every acceptance, catch and rejection is only tested. So is what an UNMET line
+  says was found, unless that's an accepted outcome.
 
 **Many seeds** (src/summary.stet, src/main.stet)
 - `--runs N` plays the same steps afresh on just the N seeds from `--seed`, with the patience given.
