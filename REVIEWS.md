@@ -85,3 +85,62 @@ The same mark before a request:
 - **A timeout can outgrow the default patience,** from view 250 on. Play `drop commit`, `ann: open x`,
   `wait 1400000`, `lie r3 silent`, `bo: open y` and `heal`. With one liar and a healed network, bo#1 is
   UNANSWERED and the exit code is 1, which looks like a breach of rule 7. `--patience 20000` answers it.
+
+## 2027-01-07, at 5e083e6
+
+Two more bugs. The first breaks rule 4 with one liar, and the second is small. Neither breaks agreement
+or fools a client. The code hasn't changed since the review above, so its three bugs are still open.
+
+### What I tried
+That review healed every script and judged how the runs ended, so I looked at the messages, and at
+faults that last.
+- 20,000 random scripts with up to three liars, half with restarts and half never healed, each checked
+  against its own `--trace`. No honest replica signed two votes of a kind for one view and position, or
+  went back a view. Each accepted reply had arrived from both replicas named, each request was accepted
+  once or UNANSWERED, and `--trace` changed no other line. Two scripts hit bug 1.
+- The 10,000 of those with no restart, on a build from before there were restarts (2ba861a). The traced
+  reports and exit codes are the same.
+- 8,000 more in which the primary of view 1 tells two stories. No replica that got both before it left
+  for that view then stayed in it.
+- 2,000 clients against the seven lies that need no view change, one client with 50,000 requests, up to
+  90% loss, delays up to the largest, 1,000 clients cut off for good, and a wait of 10,000,000 ticks.
+  None took over 16 s.
+- A script from a link, a named pipe and a slow pipe, a folder or nothing in its place, and bad options.
+
+### Bugs
+**1. A liar proposes a request that never reached it, and the honest replicas execute it.**
+
+    ann: open Login fails
+    settle
+    cut bo
+    bo: close 1
+    lie r0 equivocate to r1 r2 r3
+    ann: assign 1 cy
+
+- Right: bo is cut off before he asks, so no replica ever has his signed request, and ticket 1 stays
+  open. r0's other story is a request that did reach it, or a no-op. Rule 4 says that a replica "can pass
+  on only the signatures that have reached it", and README.md says the same under "Signatures".
+- Seen: `--trace` has all 2,016 of bo's messages as `(lost)`, and yet at tick 14 it has
+  `r0 -> r3 pre-prepare by r0, view 0, position 1: bo#1 close 1`. The honest replicas execute that, the
+  ticket is closed, and ann accepts "ticket 1 is already closed". The report says `0 forged`.
+- The ticket is closed on each of seeds 1 to 100, and also with `drop request from bo` for `cut bo`.
+  Without the `lie` line, it stays open and is assigned to cy.
+
+**2. `--trace` leaves out the messages that are on their way when the run ends, without saying so.**
+
+    printf 'ann: open x\n' | tmp/main --trace
+
+- Right: a line for each message that the report counts, or a word on how many never arrived. README.md
+  and `--help` both say that it prints every message.
+- Seen: 32 lines, and `44 messages (0 lost, 0 forged)`. With `delay 20000 20000` as the first line, it
+  counts 14,004 messages with none lost and prints none, so the trace reads as if ann never sent anything.
+
+### For the owner to decide
+- **A primary that tells two stories may never be caught,** though README.md lists that it is among the
+  things that are tested. Play `lie r0 equivocate to r3`, `drop prepare to r3`, `drop prepare from r3`,
+  `ann: open x`, `wait 30`, `heal` and `wait 1000`, with `--seed 5`. r3 is told a no-op and the others
+  ann's request, but nobody catches r0, and it's still the primary 1,000 ticks after the network healed.
+  Nobody catches it on 54 of seeds 1 to 100. The answer is right.
+- **`cut` doesn't stop the messages that are already on their way,** and a request leaves on its own
+  line, before any time passes. So with `ann: open x` and then `cut ann`, the ticket is opened. README.md
+  says that `cut` "drops all that goes to or from the node", and no page says when that's decided.
