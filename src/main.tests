@@ -51,6 +51,13 @@ test "a reply that no honest replica has executed is unconfirmed, and not false"
   })
 }
 
+test "a liar can't propose a request that never reached it" with scenarios {
+  with_tool(() => {
+    expect run_command("--patience 100", input: sample("unheard-request.txt"))
+      == CommandResult { exit_code: 1, stdout: sample("unheard-request.out") }
+  })
+}
+
 test "a seed repeats its run, and another seed gives another" with scenarios {
   with_tool(() => {
     first = run_command("in --seed 5")
