@@ -1,8 +1,9 @@
 import random
 import ./adversary { Lie, Tactic }
+import ./evidence { ViewChange }
 import ./messages { Address, Envelope, Message }
 import ./network { Delay, Filter, Kind }
-import ./protocol { Reply, backing, primary_of }
+import ./protocol { Entry, Reply, backing, primary_of }
 import ./simulation { Settings, Step, play }
 import ./tracker { Operation, Outcome }
 
@@ -171,6 +172,40 @@ test "a vote, a view change or a reply counts only if the replica that it names 
           expect signer == change.sender or sent.has((signer, :vote(vote)))
         }
       }
+    }
+  }
+}
+
+fn entries_in(message: Message) -> List<Entry> {
+  match message {
+    :request(request) | :reply(Reply { request, .. }) => [:request(request)]
+    :vote(vote) => [vote.ballot.entry]
+    :view_change(change) => prepared_in(change)
+    :new_view(new_view) => new_view.plan + new_view.evidence.flat_map(prepared_in)
+    :status(_) => []
+  }
+}
+
+fn prepared_in(change: ViewChange) -> List<Entry> {
+  change.prepared.map(certificate => certificate.ballot.entry)
+}
+
+test "no replica passes on a request that never reached it, in any kind of message" (
+  seed: u64,
+  liar: ReplicaId,
+) {
+  set_time_limit(120s)
+  plain = [
+    Step.lie(Tactic { liar, lie: each(Lie.equivocate, Lie.forge) }),
+    :drop(Filter { from: [:client("bo")], to: [:replica(liar)] }),
+  ] + script_of_many_liars(seed)
+  run = play(with_restarts(plain, seed), Settings { seed, patience: 200, is_traced: true })
+  var reached = Set<(Address, Entry)>()
+  for record in run.timeline {
+    :arrived(envelope) | :lost(envelope) = record.happening else continue
+    for entry in entries_in(envelope.message) {
+      expect envelope.from is :client(_) or entry == :no_op or reached.has((envelope.from, entry))
+      if record.happening is :arrived(_) { reached.add((envelope.to, entry)) }
     }
   }
 }

@@ -1,3 +1,4 @@
+import random
 import ./adversary { Lie }
 import ./evidence { Flaw }
 import ./expectation { Condition, Found }
@@ -443,4 +444,59 @@ test "a restart doesn't undo a rejection, or the network's faults" {
   })
 
   expect run.found() == [] and run.outcomes() == [] and run.now == 60 + 50
+}
+
+// Returns what a liar would now send in place of its commit to this entry, or beside it.
+fn Simulation.stories(self, liar: ReplicaId, lie: Lie, entry: Entry) -> List<Entry> {
+  var adversary = copy @adversary, out = Outbox { owner: :replica(liar) }
+  adversary.tactics = [Tactic { liar, lie }]
+  out.send(:replica(:r3), :vote(commitment(liar, Ballot { view: 0, position: 0, entry })))
+  adversary.intercept(out).envelopes.map(envelope => {
+    if envelope.message is :vote(vote) { vote.ballot.entry } else { panic("it sent a vote") }
+  })
+}
+
+// Requests are lost, ignored, repeated and overtaken on their way to the liars.
+fn step_among(edit rng: random.Rng, liars: [ReplicaId]) -> Step {
+  liar = liars[rng.below(liars.size)]
+  name = ["ann", "bo", "cy", "di"][rng.below(4)]
+  match rng.below(12) {
+    0..=2 => opens(name)
+    3 => :lie(Tactic { liar, lie: :deaf, audience: [:client(name)] })
+    4 => :behave(liar)
+    5 => :drop(Filter { from: [:client(name)], to: [:replica(liar)] })
+    6 => :drop(Filter { kind: :reply })
+    7 => :heal
+    8 => :restart(liar)
+    else => :wait(u32(rng.below(25)))
+  }
+}
+
+test "a liar's other story is the newest other request that it has received, or a no-op" (
+  seed: u64,
+) {
+  set_time_limit(120s)
+  liars = [ReplicaId.r0, :r1]
+  var rng = random.new(seed)
+  var run = start([:delay(Delay { least: 1, most: 9 })], liars, Settings { seed, is_traced: true })
+  var received = List.filled(2, List<Entry>())
+  for _ in 0..40 {
+    seen = run.timeline.size
+    run.perform(step_among(edit rng, liars))
+    for liar in liars {
+      for record in run.timeline[seen..] {
+        :arrived(Envelope { from, to, message: :request(request) }) = record.happening else continue
+        is_deaf = run.adversary.tactics.has(Tactic { liar, lie: :deaf, audience: [from] })
+        if to == :replica(liar) and not is_deaf {
+          received[Int(liar)].push_unique(:request(request))
+        }
+      }
+
+      for truth in received[Int(liar)] + [:no_op] {
+        other = received[Int(liar)].filter(entry => entry != truth).last() else :no_op
+        expect run.stories(liar, :equivocate, truth) == [other]
+        expect run.stories(liar, :forge, truth) == [other, other, other, truth]
+      }
+    }
+  }
 }
