@@ -13,7 +13,8 @@
 3. A new primary's plan is rejected unless it follows from the evidence. With at most one liar, a
    replica enters a valid new view that it's waiting for.
 4. Nobody can speak in the name of another replica or a client, even inside evidence or a plan. A
-   replica can pass on only the signatures that have reached it, even a fellow liar's.
+   replica can pass on only the signatures that have reached it, even a fellow liar's, and no replica
+   passes on a client's request that never reached it.
 5. A request takes effect once, however often it's sent or ordered.
 6. No ticket is lost, and a closed ticket never changes. An assign or a close touches only its own
    ticket, and a refusal changes nothing.

@@ -98,7 +98,7 @@ separators, and its marks that change the direction of text.
 
 | Lie | What the liar does |
 |-|-|
-| `equivocate` | Votes for another request, or a no-op. It needs `to`, to say who hears that story. |
+| `equivocate` | Votes for its other story. It needs `to`, to say who hears that story. |
 | `silent` | Sends nothing. |
 | `deaf` | Ignores what it's sent. As primary, `deaf to ann` censors ann. |
 | `skip` | As primary, proposes each request one position too far on. |
@@ -108,6 +108,10 @@ separators, and its marks that change the direction of text.
 | `thin-evidence` | As new primary, counts one replica's evidence three times. |
 | `bad-plan` | As new primary, blanks the plan's last request, or pads a plan that has none. |
 | `forge` | Signs votes, replies and certificates in the others' names. The simulator refuses them. |
+
+For each vote, the other story in `equivocate` and `forge` is the newest request that the liar has
+itself received from a client, other than the true one, or else a no-op. A repeat isn't new, and a
+request that it ignores as `deaf` doesn't count. One from before its `lie` line or a restart does.
 
 ## Restarts
 
@@ -156,14 +160,14 @@ each with the same patience, and prints only a summary. This is from
 `tmp/main scenarios/two-liars-many-seeds.txt --patience 200 --runs 100`:
 
     Seeds 1 to 100
-    Ticks: least 9, median 14, most 219 (seed 64)
+    Ticks: least 12, median 20, most 228 (seed 21)
     There's more than one liar, so nothing is promised.
-    DIVERGED: 81 of 100, first with seed 1
-    FOOLED: 75 of 100, first with seed 1
-    UNCONFIRMED: 2 of 100, first with seed 64
-    UNMET line 7: 52 of 100, first with seed 1
-    UNMET line 8: 34 of 100, first with seed 3
-    Passed: 3 of 100
+    DIVERGED: 32 of 100, first with seed 1
+    FOOLED: 1 of 100, first with seed 99
+    UNCONFIRMED: 1 of 100, first with seed 21
+    UNMET line 7: 74 of 100, first with seed 2
+    UNMET line 8: 36 of 100, first with seed 3
+    Passed: 9 of 100
 
 - The median of an even count is the lower middle. The seed is the lowest that took the most ticks.
 - Findings come in the order DIVERGED, FOOLED, UNCONFIRMED, UNANSWERED, and then each UNMET by line.
@@ -196,8 +200,8 @@ is a liar for the whole run, so two that take turns to lie are two liars.
 - A message is refused if it forges an honest replica's signature or invents a request, even inside a
   certificate or a plan, and then it changes nothing (`Cluster.deliver`). A liar's reply may name an
   invented request, but no client accepts that.
-- A liar also can't pass on a signature that never reached it, even a fellow liar's, but that's only
-  tested. That an honest node's message is never refused is checked on every run.
+- A liar also can't pass on a request or a signature that never reached it, even a fellow liar's, but
+  that's only tested. That an honest node's message is never refused is checked on every run.
 - A new view and a status have no signature of their own, so a replica goes by who sent them. No
   scripted lie changes that (`Adversary.intercept`). That the network doesn't is only tested.
 - No replica counts a vote or enters a view on evidence, and no client counts a reply, that was forged

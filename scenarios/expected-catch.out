@@ -1,15 +1,15 @@
  tick
     7  r1 catches r0 telling two stories about position 0
          ann#1 open A
-         bo#1 open B
+         no-op
     7  r1 leaves for view 1: the primary told two stories
     7  r3 catches r0 telling two stories about position 0
+         no-op
          bo#1 open B
-         ann#1 open A
     7  r3 leaves for view 1: the primary told two stories
     8  r2 catches r0 telling two stories about position 0
          ann#1 open A
-         bo#1 open B
+         no-op
     8  r2 leaves for view 1: the primary told two stories
     9  r1 announces view 1, on evidence from r0, r1, r2
          position 0: ann#1 open A

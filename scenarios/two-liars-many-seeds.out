@@ -1,9 +1,9 @@
 Seeds 1 to 100
-Ticks: least 9, median 14, most 219 (seed 64)
+Ticks: least 12, median 20, most 228 (seed 21)
 There's more than one liar, so nothing is promised.
-DIVERGED: 81 of 100, first with seed 1
-FOOLED: 75 of 100, first with seed 1
-UNCONFIRMED: 2 of 100, first with seed 64
-UNMET line 7: 52 of 100, first with seed 1
-UNMET line 8: 34 of 100, first with seed 3
-Passed: 3 of 100
+DIVERGED: 32 of 100, first with seed 1
+FOOLED: 1 of 100, first with seed 99
+UNCONFIRMED: 1 of 100, first with seed 21
+UNMET line 7: 74 of 100, first with seed 2
+UNMET line 8: 36 of 100, first with seed 3
+Passed: 9 of 100

@@ -25,7 +25,8 @@ pub data Tactic { liar: ReplicaId, lie: Lie, audience: List<Address> = [] }
 
 pub type Adversary {
   pub tactics: List<Tactic> = [],
-  overheard: List<Request> = [],  // The last two that clients sent.
+  // What each liar has had from the clients, in the order that it first arrived.
+  received: Map<ReplicaId, Set<Request>> = Map(),
 }
 
 pub fn Adversary.new() -> Adversary { Adversary {} }
@@ -38,15 +39,15 @@ pub fn Adversary.is_ignoring(self, envelope: Envelope) -> Bool {
   })
 }
 
+pub fn Adversary.note_request(edit self, liar: ReplicaId, request: Request) {
+  @received.get_or_insert(liar, Set()).add(request)
+}
+
 // Sees all that any node sends, and returns what goes out in its place.
-pub fn Adversary.intercept(edit self, take out: Outbox) -> Outbox {
+pub fn Adversary.intercept(self, take out: Outbox) -> Outbox {
   // No lie changes who a message is from or to. A new view has no other signature than that.
   claim every sent in result.envelopes {
     any meant in old out.envelopes { sent.from == meant.from and sent.to == meant.to }
-  }
-
-  if out.envelopes.first()?.message is some(:request(request)) and not @overheard.has(request) {
-    @overheard = copy @overheard.last_items(1) + [request]
   }
 
   if out.owner is :replica(id) and @tactics.any(tactic => tactic.liar == id) {
@@ -77,7 +78,7 @@ fn Adversary.lies_for(self, liar: ReplicaId, lie: Lie, truth: Message) -> List<M
   match (lie, truth) {
     (:silent, _) => []
     (:equivocate, :vote(vote)) if vote.sender == liar => {
-      [:vote(Vote { ..vote, ballot: @other_story(vote.ballot) })]
+      [:vote(Vote { ..vote, ballot: @other_story(liar, vote.ballot) })]
     }
     (:skip, :vote(vote)) if vote.sender == liar and vote.phase == :pre_prepare => {
       [:vote(Vote { ..vote, ballot: Ballot { ..vote.ballot, position: vote.ballot.position + 1 } })]
@@ -110,10 +111,16 @@ fn Adversary.lies_for(self, liar: ReplicaId, lie: Lie, truth: Message) -> List<M
   }
 }
 
-// The same position with another real request, or with a no-op if it knows of no other.
-fn Adversary.other_story(self, ballot: Ballot) -> Ballot {
-  other = @overheard.last_where(request => ballot.entry != :request(request))
-  Ballot { ..ballot, entry: if other is some(request) { :request(request) } else { :no_op } }
+// The same position with the newest other request that the liar has received, or else a no-op.
+fn Adversary.other_story(self, liar: ReplicaId, ballot: Ballot) -> Ballot {
+  if @received.get(liar) is some(requests) {
+    for at in reverse 0..requests.size {
+      entry = Entry.request(requests.key_at(at))
+      if entry != ballot.entry { return Ballot { ..ballot, entry } }
+    }
+  }
+
+  Ballot { ..ballot, entry: :no_op }
 }
 
 // Votes and replies in the others' names, and a certificate that nobody voted for.
@@ -121,7 +128,8 @@ fn Adversary.forgeries(self, liar: ReplicaId, truth: Message) -> List<Message> {
   others = ReplicaId.all.filter(id => id != liar)
   match truth {
     :vote(vote) => {
-      others.map(sender => Message.vote(Vote { ..vote, sender, ballot: @other_story(vote.ballot) }))
+      ballot = @other_story(liar, vote.ballot)
+      others.map(sender => Message.vote(Vote { ..vote, sender, ballot }))
     }
     :reply(reply) => {
       others.map(sender => Message.reply(Reply {

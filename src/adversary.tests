@@ -15,7 +15,7 @@ fn announcing(evidence: [ViewChange], plan: [Entry]) -> Message {
 
 // Returns what r1 sends in place of the truth.
 fn told(lies: [Lie], truth: Message) -> List<Message> {
-  var adversary = Adversary { tactics: lies.map(lie => Tactic { liar: :r1, lie }) }
+  adversary = Adversary { tactics: lies.map(lie => Tactic { liar: :r1, lie }) }
   var out = Outbox { owner: :replica(:r1) }
   out.send(:replica(:r2), truth)
   adversary.intercept(out).envelopes.map(envelope => envelope.message)
@@ -87,7 +87,7 @@ test "lies add up: each shows in what's sent, whatever the others and their orde
 }
 
 test "no lie keeps a replica from hearing itself" (lies: List<Lie>, audience: List<ReplicaId>) {
-  var adversary = Adversary {
+  adversary = Adversary {
     tactics: lies.map(lie => Tactic {
       liar: :r1,
       lie,

@@ -380,5 +380,10 @@ test "a summary exits with the first of 4, 5, 1 and 0 that any run has" with sce
     ("delay 1 9\nann: open A\nbo: open B\nwait 15\nexpect r0 executed 0\n", 0),
     ("delay 1 5\nann: open A\n", 11),
   )
-  with_tool(() => for first in 60..70 { check_summary(input, patience, first, 3) })
+  with_tool(() => {
+    for first in 60..70 { check_summary(input, patience, first, 3) }
+
+    // With two liars, seed 21 has an unconfirmed reply, and seed 99 a false one.
+    for first in [20, 98] { check_summary(input, patience, first, 3) }
+  })
 }

@@ -316,6 +316,10 @@ fn Simulation.deliver(edit self, envelope: Envelope) {
   }
 
   out = @cluster.deliver(envelope) catch _ { return @note_forgery(envelope) }
+  if envelope.message is :request(request) and @liar_at(envelope.to) is some(liar) {
+    @adversary.note_request(liar, request)
+  }
+
   @dispatch(out)
 }
 
