@@ -129,6 +129,32 @@ test "a script whose comment would hide a step is refused" with scenarios {
   })
 }
 
+test "a line with an invisible character is refused, and the character is named" with scenarios {
+  (script, line_number, code) = each(
+    ("ann: open Login fails\nsettle\n\u{feff}#bo: close 1\n", 3, "FEFF"),
+    ("ann: open Login fails\nsettle\n\u{a0}\u{a0}#bo: close 1\n", 3, "00A0"),
+    ("ann: open Login fails\n\u{feff}ann: close 1\n", 2, "FEFF"),
+    ("ann: open Login fails\nann: assign 1 bo\u{200b}\n", 2, "200B"),
+    ("\u{feff}\u{feff}#bo: close 1\n", 1, "FEFF"),
+  )
+  with_tool(() => {
+    expect run_command("", input: script) == CommandResult {
+      exit_code: 2,
+      stderr: "pbft: line {line_number}: a line can't hold invisible characters, such as U+{code}\n",
+    }
+  })
+}
+
+test "a title or a comment may hold invisible characters" with scenarios {
+  title = "10\u{a0}kB from \u{1f469}\u{200d}\u{1f4bb}"
+  script = "\u{feff}# a\u{a0}note\u{200b}: close 1\nZoë: open {title}\n"
+  with_tool(() => {
+    plain = run_command("", input: "ann: open TITLE\n").stdout
+    expect run_command("", input: script)
+      == CommandResult { exit_code: 0, stdout: plain.replace("ann", "Zoë").replace("TITLE", title) }
+  })
+}
+
 test "an unmet expectation gets a line, the script goes on, and it exits with 5" with scenarios {
   script =
     "expect r1 executed 1\nann: open A\nsettle\nexpect r1 executed 1\nexpect r2 in view 1000\n"
