@@ -123,6 +123,90 @@ test "a comment refuses just the characters that a step does, in the same words"
   expect complaint(" #{char}") == complaint("ann: open a{char}")
 }
 
+// Unicode's White_Space outside ASCII, and then its Default_Ignorable_Code_Point.
+const invisible: List<(Int, Int)> = [
+  (0x85, 0x85),
+  (0xa0, 0xa0),
+  (0x1680, 0x1680),
+  (0x2000, 0x200a),
+  (0x2028, 0x2029),
+  (0x202f, 0x202f),
+  (0x205f, 0x205f),
+  (0x3000, 0x3000),
+  (0xad, 0xad),
+  (0x34f, 0x34f),
+  (0x61c, 0x61c),
+  (0x115f, 0x1160),
+  (0x17b4, 0x17b5),
+  (0x180b, 0x180f),
+  (0x200b, 0x200f),
+  (0x202a, 0x202e),
+  (0x2060, 0x206f),
+  (0x3164, 0x3164),
+  (0xfe00, 0xfe0f),
+  (0xfeff, 0xfeff),
+  (0xffa0, 0xffa0),
+  (0xfff0, 0xfff8),
+  (0x1bca0, 0x1bca3),
+  (0x1d173, 0x1d17a),
+  (0xe0000, 0xe0fff),
+]
+
+fn char_at(code: Int) -> Char { Char.of(u32(code)) else panic("it isn't a surrogate") }
+
+// The line is refused, and the character is named.
+fn refusal_of(char: Char) -> Text {
+  kind = if char.is_unsafe_to_print() { "control" } else { "invisible" }
+  "a line can't hold {kind} characters, such as U+{Int(char).hex(4).upper_ascii()}"
+}
+
+test "an invisible character is refused anywhere but in a title or after a comment's #" {
+  // A bar shows where the free text begins.
+  marked = each(
+    " ",
+    " #|bo: close 1",
+    " bo : open |a: open #b ",
+    "open: open |open",
+    "bo: open",
+    "bo: assign 1 open",
+    "bo#1: close 1",
+    "lie r0 deaf to ann",
+    "drop all from ann to r1",
+    "wait 10",
+    "expect ann#1 assigned ticket 1 to a: open b",
+  )
+  line = marked.replace("|", "")
+  for char in invisible.flat_map(((first, last)) => [char_at(first), char_at(last)]) {
+    for at in 0..=line.size {
+      spoiled = "{line[..at]}{char}{line[at..]}"
+      is_allowed = marked.find('|') is some(bar) and at >= bar and not char.is_unsafe_to_print()
+      expect complaint(spoiled) == if is_allowed { "none" } else { "3: {refusal_of(char)}" }
+    }
+  }
+}
+
+test "outside ASCII, a name may hold just the characters that are visible" (drawn: Char) {
+  codes = [Int(drawn)] + invisible.flat_map(((first, last)) => [first - 1, last + 1])
+  for code in codes {
+    char = char_at(code)
+    if invisible.any(((first, last)) => first <= code <= last) {
+      expect complaint("a{char}: close 1") == "3: {refusal_of(char)}"
+    } else if code > 127 and not char.is_unsafe_to_print() {
+      expect parse("a{char}: close 1") == [:ask("a{char}", :close(1))]
+    }
+  }
+}
+
+test "the first character that's out of place is named, on the earliest line with a mistake" {
+  expect complaint("b\u{200b}o\u{a0}: open \u{ad}").ends_with("U+200B")
+  expect complaint("bo: open \u{a0}\u{202e}").ends_with("U+202E")
+  expect complaint("\u{e0001}heal\ndance").ends_with("U+E0001")
+  expect complaint("dance\n\u{a0}heal").starts_with("3: expected ")
+
+  // As it reads, the script has a client called bo, so there's nothing wrong with the cut.
+  expect complaint("cut bo\n{each("\u{feff}bo", "\u{a0} bo")}: close 1").starts_with("4: a line")
+}
+
 test "tabs, CR LF endings and blank space around a line are legal" {
   expect parse(" \t# a\tnote \r\n\u{c}\n\r#\r\r\n\twait\t1 \r") == [:wait(1)]
 }
