@@ -24,7 +24,8 @@
 9. No version that's shown as against the evidence is ever entered.
 10. Unless output is lost, the exit code and the report's last line miss no divergence and no false
     answer, and make none up. Expecting a false reply doesn't excuse it.
-11. No step is lost in a comment without a word: the script is played as it reads, or refused.
+11. A script is played as it reads, or refused. No step is lost in a comment, and no invisible character
+    makes a step of a comment, or two clients of one.
 12. Unless output is lost, a run exits with 0 only if every accepted reply is one that an honest
     replica has and none contradicts.
 13. With at most one liar, no reply is ever FOOLED or UNCONFIRMED.
@@ -69,6 +70,8 @@
 - A `settle` that runs out of patience is noted in the timeline, and the script goes on.
 - A script with a mistake isn't played at all. If it has several, the earliest line is named. An
   expectation of a liar is a mistake on its own line, wherever the `lie` line is.
+- A refusal names the line's first invisible character that isn't allowed where it stands. Those that
+  are control characters too, such as U+2028, are named even in a title or a comment.
 - An expectation at the end of a script is judged before the settling that ends every script. A
   script whose last other step is `settle` doesn't settle again.
 - A number in an expectation is read as in any other step, so `01` is 1. An UNMET line repeats it as

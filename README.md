@@ -81,6 +81,11 @@ Lines end at LF or CR LF, and may have tabs, and blank space around them. Inside
 any other control character is refused, such as a lone CR. So are Unicode's line and paragraph
 separators, and its marks that change the direction of text.
 
+Outside a title and the text after a comment's `#`, an invisible character is refused too, and named
+as in `U+00A0`. That means Unicode's white space and default-ignorable characters, outside ASCII. One
+byte order mark at the script's very start is skipped. Names that merely look alike stay different,
+such as `ann` with a Latin `a` and with a Cyrillic one, or `Zoë` with its `ë` as one character or two.
+
 | Step | What it does |
 |-|-|
 | `ann: open TITLE`, `ann: assign 1 bo`, `ann: close 1` | A client makes a request, once its earlier ones are answered. |
@@ -305,7 +310,7 @@ is a liar for the whole run, so two that take turns to lie are two liars.
   rejects a view names the version that the replica checked. Random view changes with one or two liars
   compare the printed lines with the traced messages.
 - Reading scripts, and that no comment hides a step, whatever the lines end in. That includes which
-  expectations are refused.
+  expectations and invisible characters are refused.
 - The printed UNMET lines, against the report of a run that stops at each expectation, and the printed
   summary, against the reports of its seeds played alone. Both use random scripts.
 - The simulated network, the lies and the rest of the report.

@@ -117,14 +117,14 @@ test "bad input exits with 2, and nothing is played" with scenarios {
 }
 
 test "a script whose comment would hide a step is refused" with scenarios {
-  (script, line_number) = each(
-    ("# a note\rann: open A\r", 1),
-    ("ann: open A\n# now r0 goes quiet\u{2028}lie r0 silent\nbo: open B\n", 2),
+  (script, line_number, named) = each(
+    ("# a note\rann: open A\r", 1, ""),
+    ("ann: open A\n# now r0 goes quiet\u{2028}lie r0 silent\nbo: open B\n", 2, ", such as U+2028"),
   )
   with_tool(() => {
     expect run_command("", input: script) == CommandResult {
       exit_code: 2,
-      stderr: "pbft: line {line_number}: a line can't hold control characters\n",
+      stderr: "pbft: line {line_number}: a line can't hold control characters{named}\n",
     }
   })
 }

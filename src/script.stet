@@ -1,4 +1,5 @@
 // Reads a script, which has one step on each line.
+import unicode
 import ./adversary { Lie, Tactic }
 import ./expectation { Condition, Expectation }
 import ./messages { Address }
@@ -19,11 +20,13 @@ data Context {
 }
 
 pub fn parse(script: Str) -> List<Step> {
-  lines = script.trim_prefix("\u{feff}").lines().map(line => line.trim())
+  lines = script.lines().map(line => line.trim())  // This skips one leading byte order mark.
 
   // A fault may name a client before its first request, and a liar is one before its first lie.
   var context = Context {
-    clients: Set.of(lines.filter_map(line => as_request(line).map(((name, _)) => Text(name)))),
+    clients: Set.of(
+      lines.filter_map(line => as_request(line).map(((name, _)) => as_it_reads(name)))
+    ),
     liars: Set.of(lines.filter_map(liar_in)),
   }
 
@@ -53,12 +56,39 @@ fn liar_in(line: Str) -> ReplicaId? {
   ReplicaId.from_name(try line.words().get(1))
 }
 
-fn parse_line(line: Str, line_number: Int, context: Context) -> List<Step> {
-  // This covers comments too, where a character that looks like a line's end could hide a step.
+fn is_invisible(char: Char) -> Bool {
+  Int(char) > 127 and (char.is_space() or unicode.is_default_ignorable(char))
+}
+
+// A line that names this client mustn't get the blame for an invisible character on a later one.
+fn as_it_reads(name: Str) -> Text { unicode.split_where(name, is_invisible).join("").trim() }
+
+// Returns the end of the line that's a title or a comment's text, which may be empty.
+fn free_text(line: Str) -> Str {
+  if line.starts_with("#") { return line[1..] }
+  (_, rest) = as_request(line) else return ""
+  if rest.words().first() == "open" { rest.trim_prefix("open") } else { "" }
+}
+
+// Control characters are refused even in free text, where one that looks like a line's end could
+// hide a step.
+fn check_characters(line: Str) {
+  free = free_text(line)
+  hidden = line.trim_suffix(free).char_list().filter(is_invisible)
+    + free.char_list().filter(char => is_invisible(char) and char.is_unsafe_to_print())
+  if hidden.first() is some(char) {
+    kind = if char.is_unsafe_to_print() { "control" } else { "invisible" }
+    code = Int(char).hex(4).upper_ascii()
+    fail Mistake { message: "a line can't hold {kind} characters, such as U+{code}" }
+  }
+
   if line.char_list().any(char => char != '\t' and char.is_unsafe_to_print()) {
     fail Mistake { message: "a line can't hold control characters" }
   }
+}
 
+fn parse_line(line: Str, line_number: Int, context: Context) -> List<Step> {
+  check_characters(line)
   if line.is_empty() or line.starts_with("#") { return [] }
   if as_request(line) is some((name, rest)) { return [:ask(client_name(name), operation(rest))] }
   words = line.words().list()

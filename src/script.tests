@@ -108,7 +108,14 @@ test "however its lines end, a script is read as it looks, or refused" (lines: L
     script.add(if ends_with_lf { "\n" } else { ending.text })
     parsed = parse(script) catch error {
       expect ending is not :lf | :cr_lf
-      expect error.message == "a line can't hold control characters"
+      code = Int(ending.text.char_list()[0])
+      expect error.message
+        == if code > 127 {
+          refusal_of(char_at(code))
+        } else {
+          "a line can't hold control characters"
+        }
+
       return
     }
 
@@ -289,4 +296,10 @@ test "a client may be called expect, or have a # in its name" {
   name = each("expect", "ann#1", "r1#")
   expect last_condition("{name}: close 1\n{name} : open A: B\nexpect {name}#2 opened ticket 1")
     == :accepted(name, 1, :opened(1))
+}
+
+test "names that merely look alike stay different" {
+  (first, second) = each(("ann", "\u{430}nn"), ("Zo\u{eb}", "Zoe\u{308}"))
+  expect parse("{first}: close 1\n{second}: close 1")
+    == [:ask(first, :close(1)), :ask(second, :close(1))]
 }
