@@ -199,6 +199,7 @@ test "an honest replica's restart gets a line, and the run goes on" with scenari
     "restart-timeouts",
     "restart-forgets-votes",
     "restart-while-waiting",
+    "restart-before-view",
     "client-called-restart",
   )
   with_tool(() => {
