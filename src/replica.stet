@@ -154,6 +154,13 @@ fn Replica.on_vote(edit self, vote: Vote, edit out: Outbox) {
 }
 
 fn Replica.propose(edit self, edit out: Outbox) {
+  // It gives no new position to a request that has one in this view, counting the plan.
+  claim every slot, entry in @voter.backed {
+    if primary_of(slot.0) == @voter.id and not (old @voter.backed).has(slot) {
+      every other, held in @voter.backed { other == slot or other.0 != slot.0 or held != entry }
+    }
+  }
+
   while @next_position < @window_start() + window / 2 and @unproposed.pop_front() is some(request) {
     ballot = Ballot { view: @voter.view, position: @next_position, entry: :request(request) }
     @back(ballot, edit out)

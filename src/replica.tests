@@ -360,3 +360,43 @@ test "each restart forgets just the others' votes and the proposals that are pas
     expect backup.voter.heard == votes and backup.proposals == proposals
   }
 }
+
+// What may befall r1, the primary of every fourth view, with three requests about.
+type Number = Int where 0 <= it <= 2
+type Turn = hear(Number) | restart | execute | take_over(plan: List<Number>)
+
+test "a primary gives each request that it hears one position in its view, counting the plan" (
+  first_plan: List<Number>,
+  turns: List<Turn>,
+) {
+  set_time_limit(120s)
+  var primary = Replica(:r1), positions = List<Entry>(), waiting = List<Entry>()
+  for turn in [Turn.take_over(first_plan)] + turns {
+    match turn {
+      :hear(number) => {
+        _ = primary.feed([:request(opening(number))])
+        waiting.push_unique(:request(opening(number)))
+      }
+      :restart => {
+        primary.reboot()
+        waiting.clear()
+      }
+      :execute => if positions.get(primary.service.log.size) is some(entry) {
+        ballot = Ballot { view: primary.voter.view, position: primary.service.log.size, entry }
+        _ = primary.feed(commitments(ballot))
+      }
+      :take_over(plan) => {
+        view = if primary.voter.view == 0 { 1 } else { primary.voter.view + 4 }
+        var prepared = copy primary.service.log
+        for number in plan.first_items(3) { prepared.push(ballot_for(number, prepared.size)) }
+        changes = [leaving(:r2, view, prepared), leaving(:r3, view)]
+        _ = primary.feed(changes.map(change => Message.view_change(Frozen.of(change))), from: :r1)
+        positions = prepared.map(ballot => ballot.entry)
+      }
+    }
+
+    for entry in waiting { positions.push_unique(entry) }
+    view = primary.voter.view
+    expect primary.voter.backed.filter((slot, _) => slot.0 == view).values() == positions
+  }
+}
