@@ -36,6 +36,8 @@
 18. A restart itself changes no replica's view, log, tickets or answers, takes no time and sends nothing.
 19. A restart doesn't make a replica a liar: it never contradicts what it signed before, and the rules
     above hold however often the replicas restart.
+20. A primary gives no new position to a request that already has one in that view, counting the plan,
+    whether or not it has restarted.
 
 ## Other rules that a user would notice
 - A script may have two or more liars. Nothing is promised then, and the report says so.
@@ -62,8 +64,8 @@
   primary stays within 32.
 - A restarted replica still counts and resends its own votes. It won't back a second story at a
   position, but it catches the primary only once it's shown the first story again.
-- A restarted primary goes on from its next free position. It doesn't propose again a request that it
-  had already proposed in that view.
+- A restarted primary goes on from its next free position.
+- A restart costs about the same for any replica, however long the log and however far it lags.
 - A restarted replica keeps the view changes that it has received.
 - A signature that reached a replica before a restart has still reached it, so passing it on isn't a
   forgery.

@@ -247,8 +247,12 @@ is a liar for the whole run, so two that take turns to lie are two liars.
   takes no time, and leaves the network as it was, with its faults and the messages on their way.
 - The replica keeps all that it has signed, and the votes for what it has executed. It's left with no
   request to wait for, and with both timers at zero. That it forgets the others' proposals and votes,
-  and picks its work up again, is only tested. It isn't proved that a request gets just one position,
-  only that it takes effect once.
+  and picks its work up again, is only tested.
+
+**Proposals** (`Replica.propose`)
+- A primary never proposes a request that it has already given a position in that view, counting the
+  plan, whether or not it has restarted. That it does propose the others is only tested. A log can
+  still have a request twice, from different views or from a liar, and it then takes effect once.
 
 **The tracker** (src/tracker.stet, src/service.stet)
 - An open adds one unassigned ticket, with the next number. An assign or a close is refused just when
@@ -302,8 +306,8 @@ is a liar for the whole run, so two that take turns to lie are two liars.
 - That a liar can't crash a replica. Besides the scripted lies, one test has a liar make up its own
   messages, with extreme numbers, while the rest arrive in a random order.
 - What counts as progress, and the tick at which a run gives up, against a plain model.
-- The window, and that resending and restarting stay cheap after a long log (test/resending.sh,
-  test/restarts.sh).
+- The window, and that resending and restarting stay cheap after a long log, even for a primary that
+  lags behind it (test/resending.sh, test/restarts.sh, test/lagging.sh).
 - That a script with no restart gives the same report as before there were any, by the reports in
   scenarios/.
 - That the report shows each version once, when it's first sent, and that a line which enters or

@@ -25,7 +25,6 @@ pub type Replica {
   proposals_kept: Size = 0,  // This many at its start outlasted the last restart.
   unproposed: Deque<Request> = Deque(),  // Only the primary has any.
   next_position: Position = 0,
-  proposed_before_restart: Set<Entry> = Set(),  // In this view, and not executed by then.
   // The latest view change from each replica.
   departures: Map<ReplicaId, Frozen<ViewChange>> = Map(),
   announced: Frozen<NewView>? = none,  // The last view that it announced as primary.
@@ -129,9 +128,7 @@ fn Replica.on_request(edit self, request: Request, edit out: Outbox) {
   if @service.state.outcomes.has(request) { return @reply_to(request, edit out) }
   if not @pending.add(request) { return }
   @waiting.push_back(request)
-  if @is_primary() and not @proposed_before_restart.has(:request(request)) {
-    @unproposed.push_back(request)
-  }
+  if @is_primary() { @unproposed.push_back(request) }
 }
 
 // A repeated vote is handled again, since a proposal may have been outside the window the first
@@ -162,8 +159,9 @@ fn Replica.propose(edit self, edit out: Outbox) {
   }
 
   while @next_position < @window_start() + window / 2 and @unproposed.pop_front() is some(request) {
-    ballot = Ballot { view: @voter.view, position: @next_position, entry: :request(request) }
-    @back(ballot, edit out)
+    entry = Entry.request(request)
+    if @voter.has_proposed(entry) { continue }
+    @back(Ballot { view: @voter.view, position: @next_position, entry }, edit out)
     @next_position += 1
   }
 }

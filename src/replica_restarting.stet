@@ -33,16 +33,6 @@ pub fn Replica.restart(edit self, edit out: Outbox) {
   @waiting.clear()
   @unproposed.clear()
   (@ticks_stalled, @ticks_waited) = (0, 0)
-
-  // A primary's proposals stand, so a repeated request mustn't get a second position.
-  if @is_primary() {
-    for position in executed..@next_position {
-      if @voter.backed.get((@voter.view, position)) is some(entry) {
-        @proposed_before_restart.add(entry)
-      }
-    }
-  }
-
   out.events.push(:restarted)
 }
 

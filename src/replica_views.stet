@@ -147,10 +147,6 @@ fn Replica.start_view(edit self, plan: [Entry], edit out: Outbox) {
 
   @next_position = plan.size
   @unproposed.clear()
-  @proposed_before_restart.clear()
   if not @is_primary() { return }
-  planned = Set.of(plan)
-  for request in @waiting {
-    if not planned.has(:request(request)) { @unproposed.push_back(request) }
-  }
+  for request in @waiting { @unproposed.push_back(request) }
 }

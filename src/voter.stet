@@ -3,6 +3,7 @@
 import ./evidence { Certificate, Mandate, NewView, ViewChange }
 import ./protocol {
   Ballot, Entry, Position, ReplicaId, View, Vote, backing, commitment, holds_for_three, is_quorum,
+  primary_of,
 }
 
 pub type Voter {
@@ -17,6 +18,7 @@ pub type Voter {
   pub readonly committed: Set<Ballot>,
   pub readonly view_changes: Map<View, ViewChange>,
   prepared: Map<Position, Certificate>,
+  proposed: Set<Entry> = Set(),  // What it has backed as primary of this view, counting the plan.
   // This many at the start of `heard` outlasted the last restart. The log only grows, so they'll
   // outlast the next one too, and it needn't look at them.
   votes_kept: Size = 0,
@@ -25,6 +27,13 @@ pub type Voter {
   claim every view, mandate in @mandates { mandate.view == view and view <= @view }
   claim every slot, entry in @backed {
     slot.0 == 0 or (@mandates.get(slot.0) is some(mandate) and allows(mandate.plan, slot.1, entry))
+  }
+  // `proposed` has just those entries that it has given a position in this view.
+  claim every slot, entry in @backed {
+    if slot.0 == @view and primary_of(@view) == @id { @proposed.has(entry) }
+  }
+  claim every entry in @proposed {
+    any slot, held in @backed { slot.0 == @view and held == entry }
   }
   // It commits only to what a quorum has backed, and keeps a certificate that's at least as late.
   claim every ballot in @committed { was_backed(@heard, @forgotten, ballot) }
@@ -151,6 +160,7 @@ pub fn Voter.back(edit self, ballot: Ballot) -> Vote? {
   }
 
   @backed[slot] = ballot.entry
+  if primary_of(@view) == @id { @proposed.add(ballot.entry) }
   backing(@id, ballot)
 }
 
@@ -184,6 +194,7 @@ pub fn Voter.leave_for(edit self, view: View) -> ViewChange? {
 
   change = ViewChange { sender: @id, view, prepared: @prepared.values() }
   @view = view
+  @proposed.clear()
   @view_changes[view] = change
   change
 }
@@ -198,12 +209,15 @@ pub fn Voter.enter(edit self, take mandate: Mandate) {
   require @may_enter(mandate.view)
 
   @view = mandate.view
+  @proposed.clear()
   @mandates[mandate.view] = mandate
 }
 
 pub fn Voter.has_backed(self, ballot: Ballot) -> Bool {
   @backed.get((ballot.view, ballot.position)) == ballot.entry
 }
+
+pub fn Voter.has_proposed(self, entry: Entry) -> Bool { @proposed.has(entry) }
 
 // This stands in for checking a signature.
 pub fn Voter.has_signed(self, vote: Vote) -> Bool {
