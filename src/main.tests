@@ -79,6 +79,15 @@ test "a trace shows each phase, and what was lost" with scenarios {
   })
 }
 
+test "a trace ends with the messages that are on their way" with scenarios {
+  (name, options, exit_code) =
+    each(("traced", "--trace", u8(0)), ("traced-slow", "--trace --patience 10", u8(1)))
+  with_tool(() => {
+    expect run_command(options, input: sample("{name}.txt"))
+      == CommandResult { exit_code, stdout: sample("{name}.out") }
+  })
+}
+
 test "a run that gives up lists what's unanswered, and exits with 1" with scenarios {
   with_tool(() => {
     result = run_command("--patience 30", input: "cut ann\nann: close 1\n")

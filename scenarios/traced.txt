@@ -1,0 +1,2 @@
+# The run ends with 12 of its 44 messages on their way. Use --trace.
+ann: open x
