@@ -326,6 +326,29 @@ test "expectations only watch" (seed: u64, ends_by_settling: Bool) with scenario
   })
 }
 
+test "a trace has a line for each message that's counted, and changes nothing else" (seed: u64)
+    with scenarios {
+  set_time_limit(120s)
+  network =
+    each("delay 1 3", "delay 1 40\nloss 20", "delay 900 900", "lie r1 forge\nlie r1 deaf to bo")
+  input = "{network}\n{random_script(seed).join("\n")}"
+  options = "--seed {seed} --patience {seed % 20}"
+  with_tool(() => {
+    (plain, traced) =
+      (run_command(options, input: input), run_command("{options} --trace", input: input))
+    lines = traced.stdout.lines()
+    messages = lines.filter(line => line.contains(" -> "))
+    lost = messages.count(line => line.ends_with(" (lost)"))
+    expect plain.stdout.contains(
+      ", {messages.size.with_commas()} messages ({lost.with_commas()} lost, "
+    )
+
+    // With no events, only the trace has a timeline.
+    rest = lines.filter(line => not line.contains(" -> ")).join("\n") + "\n"
+    expect rest.trim_prefix(" tick\n\n") == plain.stdout and traced.exit_code == plain.exit_code
+  })
+}
+
 test "many seeds get a summary" with scenarios {
   (name, options, exit_code) = each(
     ("two-liars-many-seeds", "--patience 200 --runs 100", u8(4)),
