@@ -38,6 +38,7 @@
     above hold however often the replicas restart.
 20. A primary gives no new position to a request that already has one in that view, counting the plan,
     whether or not it has restarted.
+21. With `--trace`, every message that the report counts has exactly one line.
 
 ## Other rules that a user would notice
 - A script may have two or more liars. Nothing is promised then, and the report says so.

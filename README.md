@@ -22,10 +22,14 @@ Here's part of what `tmp/main scenarios/bad-plan.txt` prints:
     55  ann accepts "opened ticket 1" from r2 and r0, for ann#1 open Backups are failing
 
 Each script in scenarios/ has its report beside it. `--seed` picks the network's delays and losses,
-and the same seed gives the same run. `--trace` prints every message. `--patience` says how many
-ticks to wait for progress, which is 10,000 by default. Raise it for a very slow network. Progress is
-a client accepting a reply, or any honest replica executing a request that's new to it, and each starts
-the count afresh. A no-op, a repeat, a view change and whatever a liar executes don't count.
+and the same seed gives the same run. `--patience` says how many ticks to wait for progress, which is
+10,000 by default. Raise it for a very slow network. Progress is a client accepting a reply, or any
+honest replica executing a request that's new to it, and each starts the count afresh. A no-op, a
+repeat, a view change and whatever a liar executes don't count.
+
+`--trace` gives each message that the report counts one line, when it arrives or is `(lost)`. Those
+that are still on their way when the run ends come last, in the order sent, each with the run's last
+tick and `(on its way)`. What a replica sends to itself isn't counted or printed.
 
 An accepted reply is FOOLED if, when the run ends, an honest replica has another outcome for that
 request. It's UNCONFIRMED if no honest replica has executed the request, or there are none. An
@@ -317,6 +321,7 @@ is a liar for the whole run, so two that take turns to lie are two liars.
   expectations and invisible characters are refused.
 - The printed UNMET lines, against the report of a run that stops at each expectation, and the printed
   summary, against the reports of its seeds played alone. Both use random scripts.
+- That `--trace` has a line for each message that's counted, and changes nothing else, on random scripts.
 - The simulated network, the lies and the rest of the report.
 
 ## What's checked on every run

@@ -59,6 +59,12 @@ pub fn Network.next_due(edit self, now: Tick) -> Envelope? {
   parcel.envelope
 }
 
+// Returns the messages between nodes that haven't arrived yet, in the order sent.
+pub fn Network.on_their_way(self) -> List<Envelope> {
+  parcels = @in_flight.unordered().filter(parcel => parcel.envelope.from != parcel.envelope.to)
+  parcels.sorted_by(parcel => parcel.serial).map(parcel => parcel.envelope)
+}
+
 fn arrives_before(a: Parcel, b: Parcel) -> Bool { (a.due, a.serial) < (b.due, b.serial) }
 
 fn Filter.matches(self, envelope: Envelope) -> Bool {

@@ -31,3 +31,19 @@ test "a node always hears itself" {
   expect not network.send(0, commit_from(:r0, :r1))
   expect network.send(0, commit_from(:r0, :r0)) and network.next_due(0) is not none
 }
+
+test "what's on its way is what was sent to another node and hasn't arrived, in that order" (
+  seed: u64,
+  routes: List<(ReplicaId, ReplicaId)>,
+) {
+  var network = Network(seed), expected = List<Envelope>()
+  network.delay = Delay { least: 1, most: 9 }
+  network.loss = 20
+  for now, (from, to) in routes {
+    while network.next_due(now) is some(arrived) { expected.retain(each => each != arrived) }
+    vote = commitment(from, Ballot { view: 0, position: now, entry: :no_op })
+    envelope = Envelope { ..commit_from(from, to), message: :vote(vote) }
+    if network.send(now, envelope) and from != to { expected.push(envelope) }
+    expect network.on_their_way() == expected
+  }
+}

@@ -4,7 +4,7 @@ import ./client { Answer }
 import ./evidence { NewView, latest_ballots }
 import ./expectation { Found, Unmet }
 import ./messages { Address, Envelope, Event, Message }
-import ./network { kind_of }
+import ./network { Tick, kind_of }
 import ./protocol { Ballot, Entry, Position, ReplicaId, Request, Vote, primary_of }
 import ./simulation { Happening, Simulation }
 import ./summary { Summary }
@@ -62,14 +62,20 @@ fn timeline(run: Simulation) -> List<Text> {
   var lines: List<Text> = [" tick"]
   for record in run.timeline {
     for index, line in happening_lines(record.happening, run.versions) {
-      lines.push(
-        if index == 0 { "{"{record.tick}".pad_start(5)}  {line}" } else { "         {line}" }
-      )
+      lines.push(if index == 0 { at_tick(record.tick, line) } else { "         {line}" })
     }
   }
 
-  if run.timeline.is_empty() { [] } else { lines }
+  if run.settings.is_traced {
+    for envelope in run.network.on_their_way() {
+      lines.push(at_tick(run.now, "  {envelope_text(envelope)} (on its way)"))
+    }
+  }
+
+  if lines.size == 1 { [] } else { lines }
 }
+
+fn at_tick(tick: Tick, line: Str) -> Text { "{"{tick}".pad_start(5)}  {line}" }
 
 // Returns a headline, and then any details.
 fn happening_lines(happening: Happening, versions: Versions) -> List<Text> {

@@ -40,6 +40,7 @@ data Paragraph { tick: Int, headline: Text, details: List<Text> = [] }
 fn paragraphs(run: Simulation) -> List<Paragraph> {
   var found = List<Paragraph>()
   for line in timeline(run)[1..] {
+    if line.ends_with(" (on its way)") { continue }
     if line[..5].trim().to_int() is some(tick) {
       found.push(Paragraph { tick, headline: line[7..] })
     } else {
@@ -132,7 +133,7 @@ test "each version is shown once, when it's first sent, and numbered in that ord
     expected.push(announcement(tick, name, new_view))
   }
 
-  // What was sent in the last tick may not be in the trace yet.
+  // What was sent in the last tick may not have arrived yet.
   shown = paragraphs(run).filter(each => each.name_after("announces") is not none)
   for id in ReplicaId.all {
     expect by_primary(shown, id, run.now) == by_primary(expected, id, run.now)
