@@ -1,11 +1,7 @@
 # Notes
 
 ## Open questions about the spec
-- May a replica keep its own votes through a restart? The ticket has it forget the proposals and votes
-  for positions that it hasn't executed. If that took in its own, it could vote for two requests at one
-  position, or leave one that another replica has executed out of a view change, and either breaks
-  rule 1. So it forgets the others' proposals and votes, and keeps what it signed itself, with the
-  certificate behind each of its commits.
+None.
 
 ## Rules that must always hold
 1. With at most one liar, honest replicas never execute different requests at the same position.
@@ -44,8 +40,8 @@
 - A script may have two or more liars. Nothing is promised then, and the report says so.
 - Clients are honest.
 - What a replica sends to itself arrives at once.
-- There are no checkpoints for now. Replicas keep all their votes, apart from those that a restart
-  forgets, and a new view's plan starts from the first position.
+- There are no checkpoints. Replicas keep all their votes, apart from those that a restart forgets,
+  and a new view's plan starts from the first position.
 - A replica that any `lie` line names is a liar for the whole run. The report leaves out its state
   and its events, apart from the views that it announces and its first forgery of each kind. So a
   new view that a silent primary sends only to itself isn't shown, and gets no version.
@@ -70,6 +66,7 @@
 - A restarted replica keeps the view changes that it has received.
 - A signature that reached a replica before a restart has still reached it, so passing it on isn't a
   forgery.
+- Patience doesn't grow with the timeouts, so from view 250 on, the default is shorter than a timeout.
 - A `settle` that runs out of patience is noted in the timeline, and the script goes on.
 - A script with a mistake isn't played at all. If it has several, the earliest line is named. An
   expectation of a liar is a mistake on its own line, wherever the `lie` line is.

@@ -105,6 +105,8 @@ such as `ann` with a Latin `a` and with a Cyrillic one, or `Zoë` with its `ë` 
 | `settle` | Time passes until every request is answered, an honest replica has executed them all, the honest replicas are level, and no view change is under way. |
 | `expect ...` | Checks something, as "Expectations" below says. |
 
+A fault drops only what's sent while it's in force, so a message that's already on its way arrives.
+
 | Lie | What the liar does |
 |-|-|
 | `equivocate` | Votes for its other story. It needs `to`, to say who hears that story. |
@@ -303,17 +305,19 @@ is a liar for the whole run, so two that take turns to lie are two liars.
 
 ## What's only tested
 
-- That anything gets done: requests are answered once the network heals, a primary that tells two
-  stories is caught, and a replica that lags catches up. Random scripts with one liar try this, with
-  and without restarts, and compare the answers with a plain model. It relies on a replica's always
-  hearing itself, which no lie, restart or network fault can change.
+- That anything gets done: requests are answered once the network heals, and a replica that lags
+  catches up. Random scripts with one liar try this, with and without restarts, and compare the answers
+  with a plain model. It relies on a replica's always hearing itself, which no lie, restart or network
+  fault can change.
+- That a primary that tells two stories is caught, when the network drops nothing. If the votes that
+  would expose it are lost, it may go uncaught.
+- Which request a liar takes for its other story, against a plain list of what it has received.
 - That a liar can't crash a replica. Besides the scripted lies, one test has a liar make up its own
   messages, with extreme numbers, while the rest arrive in a random order.
 - What counts as progress, and the tick at which a run gives up, against a plain model.
 - The window, and that resending and restarting stay cheap after a long log, even for a primary that
   lags behind it (test/resending.sh, test/restarts.sh, test/lagging.sh).
-- That a script with no restart gives the same report as before there were any, by the reports in
-  scenarios/.
+- That each script in scenarios/ gives the report beside it.
 - That the report shows each version once, when it's first sent, and that a line which enters or
   rejects a view names the version that the replica checked. Random view changes with one or two liars
   compare the printed lines with the traced messages.
