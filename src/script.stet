@@ -70,13 +70,25 @@ fn free_text(line: Str) -> Str {
   if rest.words().first() == "open" { rest.trim_prefix("open") } else { "" }
 }
 
+// Returns the first invisible character that isn't allowed where it stands.
+fn hidden_in(line: Str) -> Char? {
+  if line.bytes.is_ascii() { return none }
+  free = free_text(line)
+  for char in line.trim_suffix(free).chars {
+    if is_invisible(char) { return char }
+  }
+
+  for char in free.chars {
+    if is_invisible(char) and char.is_unsafe_to_print() { return char }
+  }
+
+  none
+}
+
 // Control characters are refused even in free text, where one that looks like a line's end could
 // hide a step.
 fn check_characters(line: Str) {
-  free = free_text(line)
-  hidden = line.trim_suffix(free).char_list().filter(is_invisible)
-    + free.char_list().filter(char => is_invisible(char) and char.is_unsafe_to_print())
-  if hidden.first() is some(char) {
+  if hidden_in(line) is some(char) {
     kind = if char.is_unsafe_to_print() { "control" } else { "invisible" }
     code = Int(char).hex(4).upper_ascii()
     fail Mistake { message: "a line can't hold {kind} characters, such as U+{code}" }
