@@ -256,9 +256,10 @@ is a liar for the whole run, so two that take turns to lie are two liars.
   and picks its work up again, is only tested.
 
 **Proposals** (`Replica.propose`)
-- A primary never proposes a request that it has already given a position in that view, counting the
-  plan, whether or not it has restarted. That it does propose the others is only tested. A log can
-  still have a request twice, from different views or from a liar, and it then takes effect once.
+- When a primary proposes the requests that are waiting, it gives no new position to one that already
+  has one in that view, counting the plan, whether or not it has restarted. That it does propose the
+  others, and gives out positions past the plan in no other way, is only tested. A log can still have a
+  request twice, from different views or from a liar, and it then takes effect once.
 
 **The tracker** (src/tracker.stet, src/service.stet)
 - An open adds one unassigned ticket, with the next number. An assign or a close is refused just when
