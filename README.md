@@ -50,6 +50,13 @@ Everything is kept in memory: 100,000 requests take about 6 seconds and 1.2 GB. 
 square of the number of clients, and 8,000 take about 3 seconds. Each view change takes time in
 proportion to the log, and so does each new view that a liar resends.
 
+There are no checkpoints, so replicas keep their votes, and a new view's plan starts from the first
+position. A stall after a long log therefore fills the memory: after 10,000 requests and `settle`,
+`drop commit` and one more request take 2 GB.
+
+From view 250 on, a timeout outlasts the default patience, so a healed run can end UNANSWERED. A larger
+`--patience` answers it.
+
 A long queue may unseat an honest primary, as 100 clients can under `delay 5 20`. So when a replica
 leaves because "a request is being passed over", that's a suspicion, and no proof of a lie.
 
