@@ -67,7 +67,7 @@ fn check_random_script(seed: u64, liar: ReplicaId) {
 fn check_script(steps: [Step], seed: u64) {
   run = play(steps + [:heal], Settings { seed })
   expect Audit.of(run) == clean
-  expect run.timeline.all(record => record.happening is not :gave_up)
+  expect run.timeline.records.all(record => record.happening is not :gave_up)
 
   asked = steps.count(step => step is :ask(_, _))
   expect run.cluster.answers.size == asked
@@ -144,8 +144,8 @@ test "a vote, a view change or a reply counts only if the replica that it names 
   steps = each(plain, with_restarts(plain, seed))
   run = play(steps, Settings { seed, patience: 200, is_traced: true })
   var sent = Set<(ReplicaId, Message)>()
-  for record in run.timeline {
-    if record.happening is :arrived(Envelope { from: :replica(id), message, .. }) {
+  for record in run.timeline.records {
+    if record.happening is :message(Envelope { from: :replica(id), message, .. }, :arrived) {
       sent.add((id, message))
     }
   }
@@ -201,11 +201,11 @@ test "no replica passes on a request that never reached it, in any kind of messa
   ] + script_of_many_liars(seed)
   run = play(with_restarts(plain, seed), Settings { seed, patience: 200, is_traced: true })
   var reached = Set<(Address, Entry)>()
-  for record in run.timeline {
-    :arrived(envelope) | :lost(envelope) = record.happening else continue
+  for record in run.timeline.records {
+    :message(envelope, fate) = record.happening else continue
     for entry in entries_in(envelope.message) {
       expect envelope.from is :client(_) or entry == :no_op or reached.has((envelope.from, entry))
-      if record.happening is :arrived(_) { reached.add((envelope.to, entry)) }
+      if fate == :arrived { reached.add((envelope.to, entry)) }
     }
   }
 }

@@ -1,8 +1,8 @@
 // What a script may expect of a run, and whether that's so at one moment.
 import ./cluster { Cluster }
-import ./milestones { Milestones }
 import ./network { Tick }
 import ./protocol { ReplicaId, View }
+import ./timeline { Timeline }
 import ./tracker { Outcome }
 
 pub type Condition =
@@ -28,10 +28,10 @@ pub type Found =
 pub data Unmet { expectation: Expectation, tick: Tick, found: Found }
 
 // Returns none if the condition is met.
-pub fn found_instead(condition: Condition, cluster: Cluster, milestones: Milestones) -> Found? {
+pub fn found_instead(condition: Condition, cluster: Cluster, timeline: Timeline) -> Found? {
   match condition {
     :accepted(client, number, outcome) => {
-      accepted = milestones.accepted.get((client, number)) else return :no_answer
+      accepted = timeline.acceptances.get((client, number)) else return :no_answer
       if accepted == outcome { none } else { :accepted(accepted) }
     }
     :in_view(id, view) | :waiting_for(id, view) => {
@@ -43,7 +43,7 @@ pub fn found_instead(condition: Condition, cluster: Cluster, milestones: Milesto
       executed = cluster.replicas[Int(id)].service.log.size
       if executed == positions { none } else { :executed(executed) }
     }
-    :caught(id, culprit) => if milestones.caught.has((id, culprit)) { none } else { :not_yet }
-    :rejected(id, view) => if milestones.rejected.has((id, view)) { none } else { :not_yet }
+    :caught(id, culprit) => if timeline.catches.has((id, culprit)) { none } else { :not_yet }
+    :rejected(id, view) => if timeline.rejections.has((id, view)) { none } else { :not_yet }
   }
 }

@@ -6,8 +6,9 @@ import ./expectation { Found, Unmet }
 import ./messages { Address, Envelope, Event, Message }
 import ./network { Tick, kind_of }
 import ./protocol { Ballot, Entry, Position, ReplicaId, Request, Vote, primary_of }
-import ./simulation { Happening, Simulation }
+import ./simulation { Simulation }
 import ./summary { Summary }
+import ./timeline { Happening }
 import ./tracker { Operation, Outcome }
 import ./versions { Version, Versions }
 
@@ -17,7 +18,7 @@ const no_promise = "There's more than one liar, so nothing is promised."
 pub fn render(run: Simulation, audit: Audit) -> Text {
   claim result.ends_with(verdict(run, audit).join("\n") + "\n")
 
-  sections = [timeline(run), replicas(run), state(run), verdict(run, audit)]
+  sections = [timeline_lines(run), replicas(run), state(run), verdict(run, audit)]
   sections.filter(lines => not lines.is_empty()).map(lines => lines.join("\n") + "\n").join("\n")
 }
 
@@ -58,10 +59,10 @@ table finding_text(finding: Finding) -> Text {
   :unmet(line_number) => "UNMET line {line_number}"
 }
 
-fn timeline(run: Simulation) -> List<Text> {
+fn timeline_lines(run: Simulation) -> List<Text> {
   var lines: List<Text> = [" tick"]
-  for record in run.timeline {
-    for index, line in happening_lines(record.happening, run.versions) {
+  for record in run.timeline.records {
+    for index, line in happening_lines(record.happening, run.timeline.versions) {
       lines.push(if index == 0 { at_tick(record.tick, line) } else { "         {line}" })
     }
   }
@@ -88,8 +89,8 @@ fn happening_lines(happening: Happening, versions: Versions) -> List<Text> {
       [headline] + rebuilding(new_view)
     }
     :forgery(by, kind) => ["{by} forges a {kind.word}, and the simulator refuses it"]
-    :arrived(envelope) => ["  {envelope_text(envelope)}"]
-    :lost(envelope) => ["  {envelope_text(envelope)} (lost)"]
+    :message(envelope, :arrived) => ["  {envelope_text(envelope)}"]
+    :message(envelope, :lost) => ["  {envelope_text(envelope)} (lost)"]
     :gave_up => ["the simulator gives up waiting for progress"]
   }
 }
@@ -195,7 +196,7 @@ fn state(run: Simulation) -> List<Text> {
 fn verdict(run: Simulation, audit: Audit) -> List<Text> {
   claim (result.last() == all_clear) == (audit.is_safe() and audit.unconfirmed.is_empty())
 
-  forged = run.forgeries.values().sum()
+  forged = run.timeline.forgeries.values().sum()
   var lines: List<Text> = [
     "{run.now.with_noun("tick", "ticks")}, {run.network.sent.with_noun("message", "messages")}"
       + " ({run.network.lost.with_commas()} lost, {forged.with_commas()} forged)",

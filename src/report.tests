@@ -39,7 +39,7 @@ data Paragraph { tick: Int, headline: Text, details: List<Text> = [] }
 // There's one for each record of the timeline.
 fn paragraphs(run: Simulation) -> List<Paragraph> {
   var found = List<Paragraph>()
-  for line in timeline(run)[1..] {
+  for line in timeline_lines(run)[1..] {
     if line.ends_with(" (on its way)") { continue }
     if line[..5].trim().to_int() is some(tick) {
       found.push(Paragraph { tick, headline: line[7..] })
@@ -48,7 +48,7 @@ fn paragraphs(run: Simulation) -> List<Paragraph> {
     }
   }
 
-  expect found.size == run.timeline.size
+  expect found.size == run.timeline.records.size
   found
 }
 
@@ -71,8 +71,8 @@ test "a replica enters or rejects only what was shown under that name, and never
   run = troubled_handovers(seed, Delay { least: 1, most: each(u32(3), 15) })
   var shown = Map<Text, Paragraph>(), received = Map<Address, NewView>()
   for index, paragraph in paragraphs(run) {
-    happening = run.timeline[index].happening
-    if happening is :arrived(Envelope { to, message: :new_view(new_view), .. }) {
+    happening = run.timeline.records[index].happening
+    if happening is :message(Envelope { to, message: :new_view(new_view), .. }, :arrived) {
       received[to] = new_view
     }
 
@@ -106,10 +106,10 @@ test "a replica enters or rejects only what was shown under that name, and never
 // message has to take one tick.
 fn sendings(run: Simulation) -> List<(Int, NewView)> {
   var sent = List<(Int, Int, NewView)>()
-  for record in run.timeline {
+  for record in run.timeline.records {
     (tick, envelope) = match record.happening {
-      :arrived(arrival) => (record.tick - 1, arrival)
-      :lost(loss) => (Int(record.tick), loss)
+      :message(arrival, :arrived) => (record.tick - 1, arrival)
+      :message(loss, :lost) => (Int(record.tick), loss)
       else => continue
     }
 
@@ -206,7 +206,7 @@ test "the verdict lists the contradicted replies, the unconfirmed ones, and then
   set_time_limit(120s)
   run = run_with_two_liars(seed)
   var fooled = List<Text>(), unconfirmed = List<Text>()
-  for record in run.timeline {
+  for record in run.timeline.records {
     :event(_, :accepted(answer)) = record.happening else continue
     outcomes = [ReplicaId.r2, :r3].filter_map(
       id => run.replica(id).service.state.outcomes.get(answer.request)

@@ -1,17 +1,15 @@
-// Plays a script on the cluster, over the simulated network, and keeps a timeline of what happened.
+// Plays a script on the cluster, over the simulated network.
 part simulation_watching
 
 import ./adversary { Adversary, Tactic }
 import ./cluster { Cluster, sending }
-import ./evidence { NewView }
 import ./expectation { Condition, Expectation, Unmet, found_instead }
-import ./messages { Address, Envelope, Event, Message, Outbox }
-import ./milestones { Milestones }
-import ./network { Delay, Filter, Kind, Network, Percent, Tick, kind_of }
-import ./protocol { ReplicaId, Vote, backing, primary_of }
+import ./messages { Address, Envelope, Message, Outbox }
+import ./network { Delay, Filter, Network, Percent, Tick }
+import ./protocol { ReplicaId, Vote, backing }
 import ./replica { Replica, has_no_work, stands_as_before }
-import ./tracker { Operation, Outcome }
-import ./versions { Version, Versions }
+import ./timeline { Timeline, shows_acceptance, shows_catch, shows_rejection }
+import ./tracker { Operation }
 import ./voter { Voter }
 
 // A client repeats its request this often.
@@ -37,81 +35,29 @@ pub data Settings {
   is_traced: Bool = false,  // Whether the timeline has every message.
 }
 
-pub type Happening =
-  | event(by: Address, Event<Version>)
-  | announced(by: Address, Version)
-  | forgery(by: ReplicaId, Kind)  // Only the first of each kind is recorded.
-  | arrived(Envelope)
-  | lost(Envelope)
-  | gave_up
-
-pub data Record { tick: Tick, happening: Happening }
-
 pub type Simulation {
   pub readonly settings: Settings,
   pub readonly cluster: Cluster,
   pub readonly network: Network,
   pub readonly now: Tick = 0,
-  pub readonly timeline: List<Record> = [],
-  pub readonly versions: Versions = Versions(),
-  pub readonly forgeries: Map<(ReplicaId, Kind), Int> = Map(),
+  pub readonly timeline: Timeline,
   pub readonly unmet: List<Unmet> = [],  // In script order.
-  milestones: Milestones = Milestones(),
   adversary: Adversary = Adversary(),
 }
   claim every method {
     @cluster.liars == old @cluster.liars and @settings == old @settings
   }
-  // The milestones are just those that the timeline shows.
-  claim every id: ReplicaId, culprit: ReplicaId {
-    @milestones.caught.has((id, culprit)) == shows_catch(@timeline, id, culprit)
-  }
-  claim every id: ReplicaId, view: Int {
-    @milestones.rejected.has((id, view)) == shows_rejection(@timeline, id, view)
-  }
-  claim every request, outcome in @milestones.accepted {
-    shows_acceptance(@timeline, request.0, request.1, outcome)
-  }
-  claim every record in @timeline {
-    if record.happening is :event(_, :accepted(answer)) {
-      @milestones.accepted.has((answer.request.client, answer.request.number))
-    }
-  }
-
-spec fn shows_catch(timeline: [Record], id: ReplicaId, culprit: ReplicaId) -> Bool {
-  any record in timeline {
-    record.happening is :event(:replica(by), :caught(first, _))
-      and by == id
-      and primary_of(first.view) == culprit
-  }
-}
-
-spec fn shows_rejection(timeline: [Record], id: ReplicaId, view: Int) -> Bool {
-  any record in timeline {
-    record.happening is :event(:replica(by), :rejected(version, _))
-      and by == id
-      and version.view == view
-  }
-}
-
-spec fn shows_acceptance(timeline: [Record], client: Str, number: Int, outcome: Outcome) -> Bool {
-  any record in timeline {
-    record.happening is :event(_, :accepted(answer))
-      and answer.request.client == client
-      and answer.request.number == number
-      and answer.outcome == outcome
-  }
-}
 
 // This goes by the timeline and the replicas, and shares nothing with the code that judges.
 spec fn Simulation.meets(self, condition: Condition) -> Bool {
   match condition {
-    :accepted(client, number, outcome) => shows_acceptance(@timeline, client, number, outcome)
+    :accepted(client, number, outcome) =>
+      shows_acceptance(@timeline.records, client, number, outcome)
     :in_view(id, view) => @cluster.replicas[Int(id)].voter.view == view and not @is_waiting(id)
     :waiting_for(id, view) => @cluster.replicas[Int(id)].voter.view == view and @is_waiting(id)
     :executed(id, positions) => @cluster.replicas[Int(id)].service.log.size == positions
-    :caught(id, culprit) => shows_catch(@timeline, id, culprit)
-    :rejected(id, view) => shows_rejection(@timeline, id, view)
+    :caught(id, culprit) => shows_catch(@timeline.records, id, culprit)
+    :rejected(id, view) => shows_rejection(@timeline.records, id, view)
   }
 }
 
@@ -192,7 +138,12 @@ pub fn play(steps: [Step], settings: Settings = Settings {}) -> Simulation {
 }
 
 fn Simulation.new(liars: [ReplicaId], settings: Settings) -> Simulation {
-  Simulation { settings, cluster: Cluster(liars), network: Network(settings.seed) }
+  Simulation {
+    settings,
+    cluster: Cluster(liars),
+    network: Network(settings.seed),
+    timeline: Timeline(settings.is_traced),
+  }
 }
 
 pub fn Simulation.honest_ids(self) -> List<ReplicaId> {
@@ -211,13 +162,13 @@ fn Simulation.judge(self, expectation: Expectation) -> Unmet? {
       and miss.tick == @now
       and if expectation.condition is :accepted(client, number, wanted)
           and miss.found is :accepted(other) {
-            other != wanted and shows_acceptance(@timeline, client, number, other)
+            other != wanted and shows_acceptance(@timeline.records, client, number, other)
           } else {
             not @meets(expectation.condition)
           }
   }
 
-  found = try found_instead(expectation.condition, @cluster, @milestones)
+  found = try found_instead(expectation.condition, @cluster, @timeline)
   Unmet { expectation, tick: @now, found }
 }
 
@@ -271,7 +222,7 @@ fn Simulation.perform(edit self, step: Step) {
 fn Simulation.settle(edit self) {
   var idle_ticks = 0
   while not @is_settled() {
-    if idle_ticks == @settings.patience { return @record(:gave_up) }
+    if idle_ticks == @settings.patience { return @timeline.note_giving_up(@now) }
     before = @progress()
     @advance()
     idle_ticks = if @progress() == before { idle_ticks + 1 } else { 0 }
@@ -309,7 +260,7 @@ fn Simulation.advance(edit self) {
 }
 
 fn Simulation.deliver(edit self, envelope: Envelope) {
-  if @settings.is_traced and envelope.from != envelope.to { @record(:arrived(envelope)) }
+  @timeline.trace(@now, envelope, :arrived)
   if @adversary.is_ignoring(envelope) { return }
   if envelope.from is :replica(id) and not could_send(@replica(id).voter, envelope.message) {
     return @note_forgery(envelope)
@@ -341,57 +292,17 @@ fn holds(voter: Voter, vote: Vote) -> Bool { vote.sender == voter.id or voter.ha
 
 fn Simulation.note_forgery(edit self, envelope: Envelope) {
   liar = @liar_at(envelope.from) else panic("an honest node never forges")
-  kind = kind_of(envelope.message)
-  if not @forgeries.has((liar, kind)) { @record(:forgery(liar, kind)) }
-  @forgeries.increment((liar, kind))
+  @timeline.note_forgery(@now, liar, envelope.message)
 }
 
 fn Simulation.dispatch(edit self, take intended: Outbox) {
   out = @adversary.intercept(intended)
-  is_honest = @liar_at(out.owner) is none
-
-  // What a liar thinks means nothing, so its events aren't recorded.
-  if is_honest {
-    for event in out.events { @record(:event(out.owner, @with_version(event))) }
-  }
-
-  // Announcements are read from what really goes out, since a liar can change even what it resends.
-  for envelope in out.envelopes {
-    if envelope.to != out.owner and envelope.message is :new_view(new_view) {
-      // An honest primary only resends what it announced, and comparing that each time is slow.
-      if is_honest and @versions.get(Version { view: new_view.view, number: 1 }) is not none {
-        continue
-      }
-
-      if @versions.add(new_view) is some(version) { @record(:announced(out.owner, version)) }
-    }
-  }
-
+  @timeline.note_outbox(@now, out, is_honest: @liar_at(out.owner) is none)
   for envelope in take out.envelopes {
-    if not @network.send(@now, envelope) and @settings.is_traced { @record(:lost(envelope)) }
+    if not @network.send(@now, envelope) { @timeline.trace(@now, envelope, :lost) }
   }
-}
-
-fn Simulation.with_version(self, event: Event<NewView>) -> Event<Version> {
-  match event {
-    :entered(new_view) => :entered(@version_of(new_view))
-    :rejected(new_view, flaw) => :rejected(@version_of(new_view), flaw)
-    :caught(first, second) => :caught(first, second)
-    :left_for(view, cause) => :left_for(view, cause)
-    :restarted => :restarted
-    :accepted(answer) => :accepted(answer)
-  }
-}
-
-fn Simulation.version_of(self, new_view: NewView) -> Version {
-  @versions.find(new_view) else panic("an honest replica only checks what has been announced")
 }
 
 fn Simulation.liar_at(self, address: Address) -> ReplicaId? {
   if address is :replica(id) and @cluster.liars.has(id) { id } else { none }
-}
-
-fn Simulation.record(edit self, take happening: Happening) {
-  if happening is :event(by, event) { @milestones.note(by, event) }
-  @timeline.push(Record { tick: @now, happening })
 }

@@ -2,8 +2,11 @@ import random
 import ./adversary { Lie }
 import ./evidence { Flaw }
 import ./expectation { Condition, Found }
+import ./messages { Event }
 import ./protocol { Ballot, Entry, Request, commitment }
+import ./timeline { Record }
 import ./tracker { Outcome }
+import ./versions { Version }
 
 fn opens(client: Str) -> Step { :ask(client, :open("{client}'s ticket")) }
 
@@ -15,7 +18,9 @@ fn Simulation.log_sizes(self) -> List<Size> {
   @honest_ids().map(id => @replica(id).service.log.size)
 }
 
-fn Simulation.has_given_up(self) -> Bool { @timeline.any(record => record.happening is :gave_up) }
+fn Simulation.has_given_up(self) -> Bool {
+  @timeline.records.any(record => record.happening is :gave_up)
+}
 
 fn cut_off(id: ReplicaId) -> List<Step> {
   [:drop(Filter { from: [:replica(id)] }), :drop(Filter { to: [:replica(id)] })]
@@ -67,7 +72,7 @@ test "a settle finishes what was asked before the next step, or gives up and goe
   expect settled.outcomes() == [:opened(1)] and settled.has_given_up()
 
   resumed = play([:loss(100), opens("ann"), :settle, :heal], Settings { patience: 30 })
-  expect resumed.timeline[0] == Record { tick: 30, happening: :gave_up }
+  expect resumed.timeline.records[0] == Record { tick: 30, happening: :gave_up }
   expect resumed.outcomes() == [:opened(1)]
 }
 
@@ -96,7 +101,7 @@ test "a split down the middle stops the tracker only until it heals" (seed: u64)
   ]
   run = play(split + [opens("ann"), :wait(200), :heal], Settings { seed })
   expect run.outcomes() == [:opened(1)]
-  expect run.timeline.all(
+  expect run.timeline.records.all(
     record => record.tick > 200 or record.happening is not :event(_, :accepted(_))
   )
 }
@@ -106,7 +111,11 @@ fn lies(liar: ReplicaId, lie: Lie, audience: [ReplicaId] = []) -> Step {
 }
 
 fn Simulation.events(self) -> List<Event<Version>> {
-  @timeline.filter_map(record => if record.happening is :event(_, event) { event } else { none })
+  @timeline.records.filter_map(record => if record.happening is :event(_, event) {
+    event
+  } else {
+    none
+  })
 }
 
 fn Simulation.entries(self, id: ReplicaId) -> List<Entry> {
@@ -135,7 +144,7 @@ test "a primary that serves all but one client is replaced" {
 test "a lying backup can't fool a client or unseat the primary" (seed: u64, lie: Lie) {
   run = play([lies(:r2, lie), opens("ann"), :wait(50), :ask("ann", :close(1))], Settings { seed })
   expect run.outcomes() == [:opened(1), :closed(1)] and run.views() == [0, 0, 0]
-  expect run.forgeries.is_empty() == (lie != :forge)
+  expect run.timeline.forgeries.is_empty() == (lie != :forge)
 }
 
 // Leaves one request prepared but not committed, so that r1 has to carry it into view 1.
@@ -168,7 +177,7 @@ test "hiding or forging evidence doesn't erase what was prepared" (seed: u64) {
 test "a lie that two lines ask for is told once" {
   once = play([lies(:r3, :forge), opens("ann")])
   twice = play([lies(:r3, :forge), lies(:r3, :forge, [:r0, :r1]), opens("ann")])
-  expect twice.forgeries == once.forgeries
+  expect twice.timeline.forgeries == once.timeline.forgeries
 }
 
 test "a client that hears only from a forger accepts nothing" {
@@ -196,7 +205,7 @@ test "behave takes back all of that replica's lies, and nobody else's" (
 
 // Takes the steps, and doesn't settle.
 fn start(steps: [Step], liars: [ReplicaId], settings: Settings) -> Simulation {
-  var run = Simulation { settings, cluster: Cluster(liars), network: Network(settings.seed) }
+  var run = Simulation(liars, settings)
   for step in steps { run.perform(step) }
   run
 }
@@ -215,7 +224,7 @@ fn ticks_of_progress(take run: Simulation, until: Tick) -> List<Int> {
     }
   }
 
-  for record in run.timeline {
+  for record in run.timeline.records {
     if record.happening is :event(_, :accepted(_)) { ticks.push_unique(record.tick) }
   }
 
@@ -338,8 +347,9 @@ test "a replica has caught a primary only if it did so itself, and from then on"
   run = play(steps + [expects(:caught(id, :r1))], Settings { seed })
 
   // A replica may follow the others out before it sees both stories.
-  has_caught =
-    run.timeline.any(record => record.happening is :event(by, :caught(_, _)) and by == :replica(id))
+  has_caught = run.timeline.records.any(
+    record => record.happening is :event(by, :caught(_, _)) and by == :replica(id)
+  )
   expect run.unmet.map(unmet => Int(unmet.tick))
     == if has_caught { [0, 100] } else { [0, 100, 100] }
   expect run.unmet.last()?.expectation.condition == :caught(id, :r1)
@@ -423,7 +433,7 @@ test "a vote that a replica passed on still arrives after it has restarted and f
   var run = start(steps + [:restart(:r1)], liars, Settings {})
   expect run.replica(:r3).voter.backed.is_empty()
   run.advance()
-  expect run.replica(:r3).voter.backed.size == 1 and run.forgeries.is_empty()
+  expect run.replica(:r3).voter.backed.size == 1 and run.timeline.forgeries.is_empty()
 }
 
 test "a liar forgets as any replica does, and goes on lying" {
@@ -432,9 +442,9 @@ test "a liar forgets as any replica does, and goes on lying" {
   expect run.replica(:r3).voter.heard.all(vote => vote.sender == :r3)
   expect not run.events().has(:restarted)
 
-  forged = run.forgeries.values().sum()
+  forged = run.timeline.forgeries.values().sum()
   run.perform(:wait(15))
-  expect run.forgeries.values().sum() > forged
+  expect run.timeline.forgeries.values().sum() > forged
 }
 
 test "a restart doesn't undo a rejection, or the network's faults" {
@@ -481,11 +491,12 @@ test "a liar's other story is the newest other request that it has received, or 
   var run = start([:delay(Delay { least: 1, most: 9 })], liars, Settings { seed, is_traced: true })
   var received = List.filled(2, List<Entry>())
   for _ in 0..40 {
-    seen = run.timeline.size
+    seen = run.timeline.records.size
     run.perform(step_among(edit rng, liars))
     for liar in liars {
-      for record in run.timeline[seen..] {
-        :arrived(Envelope { from, to, message: :request(request) }) = record.happening else continue
+      for record in run.timeline.records[seen..] {
+        :message(Envelope { from, to, message: :request(request) }, :arrived) =
+          record.happening else continue
         is_deaf = run.adversary.tactics.has(Tactic { liar, lie: :deaf, audience: [from] })
         if to == :replica(liar) and not is_deaf {
           received[Int(liar)].push_unique(:request(request))
