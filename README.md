@@ -301,7 +301,7 @@ is a liar for the whole run, so two that take turns to lie are two liars.
 - Each expectation is judged after the steps above it and before those below, and the run lists just
   those that were judged unmet (`play`).
 - One that's judged met is true at that moment, by the replica's state or the timeline. One that's
-  judged unmet is false, or the client accepted another outcome for that request (`Simulation.judge`).
+  judged unmet is false, or the client accepted another outcome for that request (`judge`).
   That the timeline has every acceptance, catch and rejection is only tested. So is what an UNMET line
   says was found, unless that's an accepted outcome.
 

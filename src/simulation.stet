@@ -3,12 +3,12 @@ part simulation_watching
 
 import ./adversary { Adversary, Tactic }
 import ./cluster { Cluster, sending }
-import ./expectation { Condition, Expectation, Unmet, found_instead }
+import ./expectation { Expectation, Unmet, judge }
 import ./messages { Address, Envelope, Message, Outbox }
 import ./network { Delay, Filter, Network, Percent, Tick }
 import ./protocol { ReplicaId, Vote, backing }
 import ./replica { Replica, has_no_work, stands_as_before }
-import ./timeline { Timeline, shows_acceptance, shows_catch, shows_rejection }
+import ./timeline { Timeline }
 import ./tracker { Operation }
 import ./voter { Voter }
 
@@ -48,24 +48,6 @@ pub type Simulation {
     @cluster.liars == old @cluster.liars and @settings == old @settings
   }
 
-// This goes by the timeline and the replicas, and shares nothing with the code that judges.
-spec fn Simulation.meets(self, condition: Condition) -> Bool {
-  match condition {
-    :accepted(client, number, outcome) =>
-      shows_acceptance(@timeline.records, client, number, outcome)
-    :in_view(id, view) => @cluster.replicas[Int(id)].voter.view == view and not @is_waiting(id)
-    :waiting_for(id, view) => @cluster.replicas[Int(id)].voter.view == view and @is_waiting(id)
-    :executed(id, positions) => @cluster.replicas[Int(id)].service.log.size == positions
-    :caught(id, culprit) => shows_catch(@timeline.records, id, culprit)
-    :rejected(id, view) => shows_rejection(@timeline.records, id, view)
-  }
-}
-
-spec fn Simulation.is_waiting(self, id: ReplicaId) -> Bool {
-  voter = @cluster.replicas[Int(id)].voter
-  voter.view > 0 and not voter.mandates.has(voter.view)
-}
-
 // Takes each step, and then lets the cluster settle.
 pub fn play(steps: [Step], settings: Settings = Settings {}) -> Simulation {
   // The script alone says what clients ask for, and who lies.
@@ -84,23 +66,23 @@ pub fn play(steps: [Step], settings: Settings = Settings {}) -> Simulation {
   // The steps are taken in order, and each expectation is judged where it stands.
   claim Simulation.perform.calls.size == steps.size
   claim before Simulation.perform(_, step) { steps.get(Simulation.perform.calls.size) == step }
-  claim before Simulation.judge(_, expectation) {
+  claim before judge(_, expectation) {
     steps.get(Simulation.perform.calls.size) is some(:check(next)) and next == expectation
   }
 
   claim every step in steps {
     if step is :check(expectation) {
-      any Simulation.judge(_, judged) returned _ { judged == expectation }
+      any judge(_, judged) returned _ { judged == expectation }
     }
   }
 
   // Those that weren't met are all listed, and no others.
-  claim every Simulation.judge returned verdict {
+  claim every judge returned verdict {
     if verdict is some(miss) { result.unmet.has(miss) }
   }
 
   claim every miss in result.unmet {
-    any Simulation.judge returned verdict { verdict == miss }
+    any judge returned verdict { verdict == miss }
   }
 
   // Apart from that list, the run is what the other steps make it.
@@ -121,7 +103,7 @@ pub fn play(steps: [Step], settings: Settings = Settings {}) -> Simulation {
       and identical(plain, simulation)
 
     prove unwatched(steps[..at + 1]) == unwatched(steps[..at]) + unwatched([step])
-    if step is :check(expectation) and simulation.judge(expectation) is some(miss) {
+    if step is :check(expectation) and judge(simulation, expectation) is some(miss) {
       unmet.push(miss)
     }
 
@@ -153,24 +135,6 @@ pub fn Simulation.honest_ids(self) -> List<ReplicaId> {
 }
 
 pub fn Simulation.replica(self, id: ReplicaId) -> read Replica { @cluster.replicas[Int(id)] }
-
-// Returns none if the expectation is met just now.
-fn Simulation.judge(self, expectation: Expectation) -> Unmet? {
-  claim result is not none or @meets(expectation.condition)
-  claim if result is some(miss) {
-    miss.expectation == expectation
-      and miss.tick == @now
-      and if expectation.condition is :accepted(client, number, wanted)
-          and miss.found is :accepted(other) {
-            other != wanted and shows_acceptance(@timeline.records, client, number, other)
-          } else {
-            not @meets(expectation.condition)
-          }
-  }
-
-  found = try found_instead(expectation.condition, @cluster, @timeline)
-  Unmet { expectation, tick: @now, found }
-}
 
 fn Simulation.perform(edit self, step: Step) {
   // A lie lasts from its `lie` step until its own replica behaves.
