@@ -39,8 +39,9 @@ pub fn Adversary.is_ignoring(self, envelope: Envelope) -> Bool {
   })
 }
 
-pub fn Adversary.note_request(edit self, liar: ReplicaId, request: Request) {
-  @received.get_or_insert(liar, Set()).add(request)
+// Sees each message that a liar takes in, and keeps the requests to tell other stories with.
+pub fn Adversary.overhear(edit self, liar: ReplicaId, message: Message) {
+  if message is :request(request) { @received.get_or_insert(liar, Set()).add(request) }
 }
 
 // Sees all that any node sends, and returns what goes out in its place.

@@ -1,5 +1,7 @@
 // The four replicas and their clients. Anyone may deliver any message here, in any order and as
 // often as they like. The one thing that's refused is a forged signature.
+part cluster_signatures
+
 import ./agreement {
   Replicas, evidence_has_no_ties, is_authentic, is_given, is_unforged, logs_agree, outcomes_agree,
   outcomes_match, step_stays_authentic,
@@ -7,10 +9,11 @@ import ./agreement {
 import ./authorship { Clients, invents_nothing, is_made, is_real }
 import ./client { Answer, Client }
 import ./evidence { Certificate, ViewChange }
-import ./messages { Envelope, Message, Outbox }
+import ./messages { Address, Envelope, Message, Outbox }
 import ./protocol { Entry, Position, ReplicaId, Reply, Request, Vote, backing, primary_of }
 import ./replica { Replica }
 import ./tracker { Operation }
+import ./voter { Voter }
 
 pub type Cluster {
   pub readonly liars: List<ReplicaId>,  // Anything at all counts as signed by these.
@@ -195,48 +198,12 @@ pub fn Cluster.deliver(edit self, envelope: Envelope) -> Outbox {
   out
 }
 
-// Checks every signature in a message, by asking the node that's named whether it signed that.
-fn Cluster.is_genuine(self, message: Message) -> Bool {
-  match message {
-    :request(request) => @is_signed_request(request)
-    :vote(vote) => @is_signed_vote(vote) and @is_signed_entry(vote.ballot.entry)
-    :view_change(change) => @is_signed_change(change)
-    :new_view(new_view) => {
-      new_view.evidence.all(change => @is_signed_change(change))
-        and new_view.plan.all(entry => @is_signed_entry(entry))
-    }
-    :reply(reply) => @is_signed_reply(reply)
-    :status(_) => true
-  }
+// Delivers as above, but also refuses a true signature that never reached the replica that sent it.
+pub fn Cluster.deliver_strictly(edit self, envelope: Envelope) -> Outbox {
+  if not @is_held_by_sender(envelope) { fail Forgery {} }
+  @deliver(envelope)
 }
 
-fn Cluster.is_signed_request(self, request: Request) -> Bool {
-  @clients.get(request.client) is some(signer) and signer.requests.get(request.number) == request
-}
-
-fn Cluster.is_signed_entry(self, entry: Entry) -> Bool {
-  match entry {
-    :request(request) => @is_signed_request(request)
-    :no_op => true
-  }
-}
-
-fn Cluster.is_signed_vote(self, vote: Vote) -> Bool {
-  @liars.has(vote.sender) or @replicas[Int(vote.sender)].voter.has_signed(vote)
-}
-
-fn Cluster.is_signed_change(self, change: ViewChange) -> Bool {
-  (@liars.has(change.sender)
-      or @replicas[Int(change.sender)].voter.view_changes.get(change.view) == change)
-    and change.prepared.all(certificate => @is_signed_certificate(certificate))
-}
-
-fn Cluster.is_signed_certificate(self, certificate: Certificate) -> Bool {
-  certificate.voters.all(id => @is_signed_vote(backing(id, certificate.ballot)))
-    and @is_signed_entry(certificate.ballot.entry)
-}
-
-fn Cluster.is_signed_reply(self, reply: Reply) -> Bool {
-  @liars.has(reply.sender)
-    or @replicas[Int(reply.sender)].service.state.outcomes.get(reply.request) == reply.outcome
+pub fn Cluster.liar_at(self, address: Address) -> ReplicaId? {
+  if address is :replica(id) and @liars.has(id) { id } else { none }
 }

@@ -117,6 +117,16 @@ test "a liar can sign anything in its own name, and pass on what others signed" 
   for lie in lies { expect cluster.deliver(from_liar(lie)) succeeds }
 }
 
+test "a strict delivery lets a liar pass on a fellow liar's vote only once it has heard it" {
+  var cluster = Cluster([:r2, :r3])
+  vote = Message.vote(commitment(:r2, Ballot { ..ballot, entry: :no_op }))
+  expect cluster.deliver(from_liar(vote)) succeeds
+  expect cluster.deliver_strictly(from_liar(vote)) fails Forgery {}
+
+  _ = cluster.deliver_strictly(Envelope { from: :replica(:r2), to: :replica(:r3), message: vote })
+  expect cluster.deliver_strictly(from_liar(vote)) succeeds
+}
+
 // A liar that runs no honest code. It makes messages up, from what it has overheard and from
 // nothing, and it also chooses which message arrives next.
 data Siege {

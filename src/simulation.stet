@@ -4,13 +4,12 @@ part simulation_watching
 import ./adversary { Adversary, Tactic }
 import ./cluster { Cluster, sending }
 import ./expectation { Expectation, Unmet, judge }
-import ./messages { Address, Envelope, Message, Outbox }
+import ./messages { Envelope, Outbox }
 import ./network { Delay, Filter, Network, Percent, Tick }
-import ./protocol { ReplicaId, Vote, backing }
+import ./protocol { ReplicaId }
 import ./replica { Replica, has_no_work, stands_as_before }
 import ./timeline { Timeline }
 import ./tracker { Operation }
-import ./voter { Voter }
 
 // A client repeats its request this often.
 const retry_interval = 20
@@ -226,47 +225,19 @@ fn Simulation.advance(edit self) {
 fn Simulation.deliver(edit self, envelope: Envelope) {
   @timeline.trace(@now, envelope, :arrived)
   if @adversary.is_ignoring(envelope) { return }
-  if envelope.from is :replica(id) and not could_send(@replica(id).voter, envelope.message) {
-    return @note_forgery(envelope)
+  out = @cluster.deliver_strictly(envelope) catch _ {
+    forger = @cluster.liar_at(envelope.from) else panic("an honest node never forges")
+    return @timeline.note_forgery(@now, forger, envelope.message)
   }
 
-  out = @cluster.deliver(envelope) catch _ { return @note_forgery(envelope) }
-  if envelope.message is :request(request) and @liar_at(envelope.to) is some(liar) {
-    @adversary.note_request(liar, request)
-  }
-
+  if @cluster.liar_at(envelope.to) is some(liar) { @adversary.overhear(liar, envelope.message) }
   @dispatch(out)
-}
-
-// The cluster lets liars sign for each other, and use any signature that was ever made, so that its
-// proofs cover those that collude. A scripted liar has only its own, and those that reached it.
-fn could_send(sender: Voter, message: Message) -> Bool {
-  match message {
-    :vote(vote) => holds(sender, vote)
-    :view_change(change) => change.sender == sender.id and change.prepared.all(certificate => {
-      certificate.voters.all(id => holds(sender, backing(id, certificate.ballot)))
-    })
-    :reply(reply) => reply.sender == sender.id
-    :new_view(_) => true  // Its evidence passed this check on the way to the primary.
-    :request(_) | :status(_) => true
-  }
-}
-
-fn holds(voter: Voter, vote: Vote) -> Bool { vote.sender == voter.id or voter.has_ever_heard(vote) }
-
-fn Simulation.note_forgery(edit self, envelope: Envelope) {
-  liar = @liar_at(envelope.from) else panic("an honest node never forges")
-  @timeline.note_forgery(@now, liar, envelope.message)
 }
 
 fn Simulation.dispatch(edit self, take intended: Outbox) {
   out = @adversary.intercept(intended)
-  @timeline.note_outbox(@now, out, is_honest: @liar_at(out.owner) is none)
+  @timeline.note_outbox(@now, out, is_honest: @cluster.liar_at(out.owner) is none)
   for envelope in take out.envelopes {
     if not @network.send(@now, envelope) { @timeline.trace(@now, envelope, :lost) }
   }
-}
-
-fn Simulation.liar_at(self, address: Address) -> ReplicaId? {
-  if address is :replica(id) and @cluster.liars.has(id) { id } else { none }
 }

@@ -2,7 +2,7 @@ import random
 import ./adversary { Lie }
 import ./evidence { Flaw }
 import ./expectation { Condition, Found }
-import ./messages { Event }
+import ./messages { Address, Event }
 import ./protocol { Ballot, Entry, Request, commitment }
 import ./timeline { Record }
 import ./tracker { Outcome }
