@@ -67,12 +67,6 @@ fn timeline_lines(run: Simulation) -> List<Text> {
     }
   }
 
-  if run.settings.is_traced {
-    for envelope in run.network.on_their_way() {
-      lines.push(at_tick(run.now, "  {envelope_text(envelope)} (on its way)"))
-    }
-  }
-
   if lines.size == 1 { [] } else { lines }
 }
 
@@ -91,6 +85,7 @@ fn happening_lines(happening: Happening, versions: Versions) -> List<Text> {
     :forgery(by, kind) => ["{by} forges a {kind.word}, and the simulator refuses it"]
     :message(envelope, :arrived) => ["  {envelope_text(envelope)}"]
     :message(envelope, :lost) => ["  {envelope_text(envelope)} (lost)"]
+    :message(envelope, :on_its_way) => ["  {envelope_text(envelope)} (on its way)"]
     :gave_up => ["the simulator gives up waiting for progress"]
   }
 }

@@ -40,7 +40,6 @@ data Paragraph { tick: Int, headline: Text, details: List<Text> = [] }
 fn paragraphs(run: Simulation) -> List<Paragraph> {
   var found = List<Paragraph>()
   for line in timeline_lines(run)[1..] {
-    if line.ends_with(" (on its way)") { continue }
     if line[..5].trim().to_int() is some(tick) {
       found.push(Paragraph { tick, headline: line[7..] })
     } else {

@@ -112,7 +112,7 @@ pub fn play(steps: [Step], settings: Settings = Settings {}) -> Simulation {
   prove steps[..steps.size] == steps
   prove after_steps(start, unwatched(steps)) is some(plain) and identical(plain, simulation)
   prove steps.last_where(step => step is not :check(_)) == unwatched(steps).last()
-  if steps.last_where(step => step is not :check(_)) != :settle { simulation.settle() }
+  simulation.finish(has_just_settled: steps.last_where(step => step is not :check(_)) == :settle)
   prove played(unwatched(steps), settings) is some(plain) and identical(plain, simulation)
   simulation.unmet = unmet
   simulation
@@ -179,6 +179,13 @@ fn Simulation.perform(edit self, step: Step) {
     :wait(ticks) => for _ in 0..ticks { @advance() }
     :settle => @settle()
     :check(_) => {}
+  }
+}
+
+fn Simulation.finish(edit self, has_just_settled: Bool) {
+  if not has_just_settled { @settle() }
+  if @settings.is_traced {
+    for envelope in @network.on_their_way() { @timeline.trace(@now, envelope, :on_its_way) }
   }
 }
 

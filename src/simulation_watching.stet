@@ -11,11 +11,10 @@ pub proof fn expectations_only_watch(a: [Step], b: [Step], settings: Settings) {
 
 spec fn unwatched(steps: [Step]) -> [Step] { steps.filter(step => step is not :check(_)) }
 
-// What a script with no expectations leads to. To a proof, it's none if the run never ends.
+// What a script with no expectations leads to.
 spec fn played(steps: [Step], settings: Settings) -> Simulation? {
   start = try started(ReplicaId.all.filter(id => is_liar_in(steps, id)), settings)
-  run = try after_steps(start, steps)
-  if steps.last() == :settle { run } else { settled(run) }
+  finished(try after_steps(start, steps), has_just_settled: steps.last() == :settle)
 }
 
 spec fn after_steps(start: Simulation, steps: [Step]) -> Simulation? {
@@ -23,20 +22,24 @@ spec fn after_steps(start: Simulation, steps: [Step]) -> Simulation? {
   performed(try after_steps(start, steps[..steps.size - 1]), last)
 }
 
+spec fn is_liar_in(steps: [Step], id: ReplicaId) -> Bool {
+  any step in steps { step is :lie(tactic) and tactic.liar == id }
+}
+
+// The spec functions above reach the real code through these three. None of them ever returns none,
+// but a spec function needs a value even for a call that panics, runs out of memory or never ends.
+// The prover takes an optional result to be none in just those cases (`stet doc PROVE-MORE.grows`).
+
+fn started(liars: [ReplicaId], settings: Settings) -> Simulation? { Simulation(liars, settings) }
+
 fn performed(run: Simulation, step: Step) -> Simulation? {
   var next = copy run
   next.perform(step)
   next
 }
 
-fn settled(run: Simulation) -> Simulation? {
+fn finished(run: Simulation, has_just_settled: Bool) -> Simulation? {
   var next = copy run
-  next.settle()
+  next.finish(has_just_settled)
   next
 }
-
-spec fn is_liar_in(steps: [Step], id: ReplicaId) -> Bool {
-  any step in steps { step is :lie(tactic) and tactic.liar == id }
-}
-
-fn started(liars: [ReplicaId], settings: Settings) -> Simulation? { Simulation(liars, settings) }

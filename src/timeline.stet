@@ -13,7 +13,8 @@ pub type Happening =
   | message(Envelope, Fate)       // Only in a traced run.
   | gave_up
 
-pub type Fate = arrived | lost
+// A message is recorded once: when it arrives, when it's lost, or else when the run ends.
+pub type Fate = arrived | lost | on_its_way
 
 pub data Record { tick: Tick, happening: Happening }
 
