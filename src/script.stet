@@ -1,4 +1,6 @@
 // Reads a script, which has one step on each line.
+part script_lines
+
 import unicode
 import ./adversary { Lie, Tactic }
 import ./expectation { Condition, Expectation }
@@ -20,14 +22,13 @@ data Context {
 }
 
 pub fn parse(script: Str) -> List<Step> {
-  lines = script.lines().map(line => line.trim())  // This skips one leading byte order mark.
+  lines = lines_of(script)
 
   // A fault may name a client before its first request, and a liar is one before its first lie.
+  names = Set.of(lines.filter_map(line => line.client()))
   var context = Context {
-    clients: Set.of(
-      lines.filter_map(line => as_request(line).map(((name, _)) => as_it_reads(name)))
-    ),
-    liars: Set.of(lines.filter_map(liar_in)),
+    clients: Set.of(names.map(as_it_reads)),
+    liars: Set.of(lines.filter_map(line => liar_in(line.text))),
   }
 
   var steps = List<Step>()
@@ -36,19 +37,10 @@ pub fn parse(script: Str) -> List<Step> {
       fail Error { line_number: index + 1, message: mistake.message }
     })
 
-    if as_request(line) is some((name, _)) { context.asked.increment(name) }
+    if line.client() is some(name) { context.asked.increment(name) }
   }
 
   steps
-}
-
-// Splits a line such as "ann: close 1" at its colon.
-fn as_request(line: Str) -> (Str, Str)? {
-  (name, rest) = line.cut(':')
-
-  // A person's name in an expectation may hold a colon, and a client may be called `expect`.
-  if name.words().first() == "expect" and name.words().count() > 1 { return none }
-  if name.starts_with("#") { none } else { (name.trim(), (try rest).trim()) }
 }
 
 fn liar_in(line: Str) -> ReplicaId? {
@@ -56,53 +48,17 @@ fn liar_in(line: Str) -> ReplicaId? {
   ReplicaId.from_name(try line.words().get(1))
 }
 
-fn is_invisible(char: Char) -> Bool {
-  Int(char) > 127 and (char.is_space() or unicode.is_default_ignorable(char))
-}
-
-// A line that names this client mustn't get the blame for an invisible character on a later one.
-fn as_it_reads(name: Str) -> Text { unicode.split_where(name, is_invisible).join("").trim() }
-
-// Returns the end of the line that's a title or a comment's text, which may be empty.
-fn free_text(line: Str) -> Str {
-  if line.starts_with("#") { return line[1..] }
-  (_, rest) = as_request(line) else return ""
-  if rest.words().first() == "open" { rest.trim_prefix("open") } else { "" }
-}
-
-// Returns the first invisible character that isn't allowed where it stands.
-fn hidden_in(line: Str) -> Char? {
-  if line.bytes.is_ascii() { return none }
-  free = free_text(line)
-  for char in line.trim_suffix(free).chars {
-    if is_invisible(char) { return char }
-  }
-
-  for char in free.chars {
-    if is_invisible(char) and char.is_unsafe_to_print() { return char }
-  }
-
-  none
-}
-
-// Control characters are refused even in free text, where one that looks like a line's end could
-// hide a step.
-fn check_characters(line: Str) {
-  if hidden_in(line) is some(char) {
-    kind = if char.is_unsafe_to_print() { "control" } else { "invisible" }
-    code = Int(char).hex(4).upper_ascii()
-    fail Mistake { message: "a line can't hold {kind} characters, such as U+{code}" }
-  }
-
-  if line.char_list().any(char => char != '\t' and char.is_unsafe_to_print()) {
-    fail Mistake { message: "a line can't hold control characters" }
+fn parse_line(line: Line, line_number: Int, context: Context) -> List<Step> {
+  line.check_characters()
+  match line.form {
+    :blank | :comment(_) => []
+    :opening(client, title) => [:ask(client_name(client), :open(title))]
+    :request(client, wording) => [:ask(client_name(client), assign_or_close(wording))]
+    :command => parse_command(line.text, line_number, context)
   }
 }
 
-fn parse_line(line: Str, line_number: Int, context: Context) -> List<Step> {
-  check_characters(line)
-  if line.is_empty() or line.starts_with("#") { return [] }
-  if as_request(line) is some((name, rest)) { return [:ask(client_name(name), operation(rest))] }
+fn parse_command(line: Str, line_number: Int, context: Context) -> List<Step> {
   words = line.words().list()
   clients = context.clients
   match words {
@@ -144,9 +100,8 @@ table usage(step: Str) -> Str {
   else               => "CLIENT: REQUEST, expect, lie, behave, restart, drop, cut, loss, delay, heal, wait or settle"
 }
 
-fn operation(text: Str) -> Operation {
+fn assign_or_close(text: Str) -> Operation {
   match text.words().list() {
-    ["open", _, ..] => :open(text.trim_prefix("open").trim())
     ["assign", ticket, person] => :assign(whole_number(ticket), person)
     ["close", ticket] => :close(whole_number(ticket))
     else => fail expected("open TITLE, assign TICKET PERSON or close TICKET", text)

@@ -74,7 +74,7 @@ test "an unknown word or a bad name is refused, with what's allowed" {
   expect complaint("{each("r1", "to", "", "ann lee")}: close 1").contains("a client's name")
 }
 
-type Line = blank | comment | request | fault
+type LineKind = blank | comment | request | fault
 
 // All that Unicode counts as the end of a line, and so an editor may show as one.
 table Ending          | text: Str {
@@ -88,7 +88,9 @@ table Ending          | text: Str {
   paragraph_separator | "\u{2029}"
 }
 
-test "however its lines end, a script is read as it looks, or refused" (lines: List<(Line, Bool)>) {
+test "however its lines end, a script is read as it looks, or refused" (
+  lines: List<(LineKind, Bool)>,
+) {
   ending = each(Ending.all)
   var script = "", steps = List<Step>()
   for (line, ends_with_lf) in lines {
@@ -207,6 +209,7 @@ test "outside ASCII, a name may hold just the characters that are visible" (draw
 test "the first character that's out of place is named, on the earliest line with a mistake" {
   expect complaint("b\u{200b}o\u{a0}: open \u{ad}").ends_with("U+200B")
   expect complaint("bo: open \u{a0}\u{202e}").ends_with("U+202E")
+  expect complaint("b\u{1b}o\u{a0}: close 1").ends_with("U+00A0")
   expect complaint("\u{e0001}heal\ndance").ends_with("U+E0001")
   expect complaint("dance\n\u{a0}heal").starts_with("3: expected ")
 
