@@ -21,7 +21,8 @@ Here's part of what `tmp/main scenarios/bad-plan.txt` prints:
     ...
     55  ann accepts "opened ticket 1" from r2 and r0, for ann#1 open Backups are failing
 
-Each script in scenarios/ has its report beside it. `--seed` picks the network's delays and losses,
+Each script in scenarios/ has its report beside it, and its comments give any options and exit code.
+Those in scenarios/regressions/ only pin an old bug or a corner case. `--seed` picks the network's delays and losses,
 and the same seed gives the same run. `--patience` says how many ticks to wait for progress, which is
 10,000 by default. Raise it for a very slow network. Progress is a client accepting a reply, or any
 honest replica executing a request that's new to it, and each starts the count afresh. A no-op, a
@@ -183,8 +184,8 @@ each with the same patience, and prints only a summary. This is from
     DIVERGED: 32 of 100, first with seed 1
     FOOLED: 1 of 100, first with seed 99
     UNCONFIRMED: 1 of 100, first with seed 21
-    UNMET line 7: 74 of 100, first with seed 2
-    UNMET line 8: 36 of 100, first with seed 3
+    UNMET line 10: 74 of 100, first with seed 2
+    UNMET line 11: 36 of 100, first with seed 3
     Passed: 9 of 100
 
 - The median of an even count is the lower middle. The seed is the lowest that took the most ticks.

@@ -1,3 +1,4 @@
+# The primary is caught telling two stories, and every expectation is met.
 lie r0 equivocate to r3
 ann: open A
 bo: open B

@@ -1,3 +1,4 @@
+# r2 restarts between two requests, and keeps its log.
 ann: open Login fails
 settle
 restart r2

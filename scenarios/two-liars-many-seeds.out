@@ -4,6 +4,6 @@ There's more than one liar, so nothing is promised.
 DIVERGED: 32 of 100, first with seed 1
 FOOLED: 1 of 100, first with seed 99
 UNCONFIRMED: 1 of 100, first with seed 21
-UNMET line 7: 74 of 100, first with seed 2
-UNMET line 8: 36 of 100, first with seed 3
+UNMET line 10: 74 of 100, first with seed 2
+UNMET line 11: 36 of 100, first with seed 3
 Passed: 9 of 100

@@ -1,3 +1,6 @@
+# Two liars tell r3 another story. What comes of that depends on the seed, so this plays a hundred.
+# Options: --patience 200 --runs 100
+# Exit code: 4
 lie r0 equivocate to r3
 lie r1 equivocate to r3
 ann: open A

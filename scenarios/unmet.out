@@ -27,10 +27,10 @@ Tickets at r0
   1  A (open, unassigned)
 
 55 ticks, 264 messages (53 lost, 0 forged)
-UNMET: line 6, tick 45: ann#1 opened ticket 1 (found: no answer)
-UNMET: line 8, tick 45: r2 rejected view 1 (found: not yet)
-UNMET: line 11, tick 55: r3 in view 2 (found: waiting for view 2)
-UNMET: line 13, tick 55: r0 executed 0 (found: executed 1)
-UNMET: line 14, tick 55: r0 caught r1 (found: not yet)
-UNMET: line 15, tick 55: ann#1 opened ticket 2 (found: opened ticket 1)
+UNMET: line 7, tick 45: ann#1 opened ticket 1 (found: no answer)
+UNMET: line 9, tick 45: r2 rejected view 1 (found: not yet)
+UNMET: line 12, tick 55: r3 in view 2 (found: waiting for view 2)
+UNMET: line 14, tick 55: r0 executed 0 (found: executed 1)
+UNMET: line 15, tick 55: r0 caught r1 (found: not yet)
+UNMET: line 16, tick 55: ann#1 opened ticket 2 (found: opened ticket 1)
 The honest replicas agree, and every accepted reply is true.

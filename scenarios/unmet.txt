@@ -1,4 +1,5 @@
-# r3 alone gets a bad plan.
+# r3 alone gets a bad plan. Most of these expectations are wrong, and the report says what it found.
+# Exit code: 5
 lie r1 bad-plan to r3
 drop commit
 ann: open A

@@ -13,49 +13,25 @@ fn with_tool(scene: fn()) {
   scenarios.run(main, autostart: false, files: [("in", "ann: close 1\n")], scene)
 }
 
-test "each scenario prints its report" with scenarios {
-  name =
-    each("two-stories", "bad-plan", "gap", "forger", "two-liars", "slow-network", "one-behaves")
-  exit_code: u8 = if name == "two-liars" { 4 } else { 0 }
+// A sample gives its options and its exit code in comments, as in "# Exit code: 4".
+fn stated_in(script: Str, label: Str) -> Str? {
+  script.lines().filter_map(line => line.strip_prefix("# {label}: ")).first()
+}
+
+test "each sample prints the report beside it" with scenarios {
+  name = each(samples.filter_map(((file, _)) => file.strip_suffix(".txt")))
+  script = sample("{name}.txt")
+  exit_code = (stated_in(script, "Exit code") else "0").to_int() else panic("it's a number")
   with_tool(() => {
-    expect run_command("", input: sample("{name}.txt"))
-      == CommandResult { exit_code, stdout: sample("{name}.out") }
+    expect run_command(stated_in(script, "Options") else "", input: script)
+      == CommandResult { exit_code: u8(exit_code), stdout: sample("{name}.out") }
   })
 }
 
-test "each version of a view is shown once, and named by those who check it" with scenarios {
-  name = each(
-    "late-good-plan",
-    "late-announcement",
-    "late-bad-plan",
-    "late-thin-evidence",
-    "back-to-bad-plan",
-    "two-plans",
-    "lost-announcement",
-  )
-  with_tool(() => {
-    expect run_command("", input: sample("{name}.txt"))
-      == CommandResult { exit_code: 0, stdout: sample("{name}.out") }
-  })
-}
-
-test "a reply that no honest replica has executed is unconfirmed, and not false" with scenarios {
-  (name, options, exit_code) = each(
-    ("unconfirmed", "--patience 30", u8(1)),
-    ("four-liars", "", u8(1)),
-    ("mixed-verdict", "--patience 15", u8(4)),
-  )
-  with_tool(() => {
-    expect run_command(options, input: sample("{name}.txt"))
-      == CommandResult { exit_code, stdout: sample("{name}.out") }
-  })
-}
-
-test "a liar can't propose a request that never reached it" with scenarios {
-  with_tool(() => {
-    expect run_command("--patience 100", input: sample("unheard-request.txt"))
-      == CommandResult { exit_code: 1, stdout: sample("unheard-request.out") }
-  })
+test "each report has a script beside it, which begins by saying what it shows" {
+  (file, _) = each(samples)
+  heading = sample("{file.trim_suffix(".out").trim_suffix(".txt")}.txt").lines()[0]
+  expect heading.starts_with("# ") and heading.ends_with(".")
 }
 
 test "a seed repeats its run, and another seed gives another" with scenarios {
@@ -79,28 +55,12 @@ test "a trace shows each phase, and what was lost" with scenarios {
   })
 }
 
-test "a trace ends with the messages that are on their way" with scenarios {
-  (name, options, exit_code) =
-    each(("traced", "--trace", u8(0)), ("traced-slow", "--trace --patience 10", u8(1)))
-  with_tool(() => {
-    expect run_command(options, input: sample("{name}.txt"))
-      == CommandResult { exit_code, stdout: sample("{name}.out") }
-  })
-}
-
 test "a run that gives up lists what's unanswered, and exits with 1" with scenarios {
   with_tool(() => {
     result = run_command("--patience 30", input: "cut ann\nann: close 1\n")
     expect result.exit_code == 1
     expect result.stdout.contains("   30  the simulator gives up waiting for progress\n")
     expect result.stdout.contains("UNANSWERED: ann#1 close 1\n")
-  })
-}
-
-test "executing a request buys time for its answer" with scenarios {
-  with_tool(() => {
-    expect run_command("--patience 35", input: sample("patience.txt"))
-      == CommandResult { exit_code: 0, stdout: sample("patience.out") }
   })
 }
 
@@ -185,35 +145,6 @@ test "an expectation of a replica that lies later is refused" with scenarios {
         exit_code: 2,
         stderr: "pbft: line 2: r1 is a liar, so nothing can be expected of it\n",
       }
-  })
-}
-
-test "expectations add their UNMET lines to the report, and excuse no false reply" with scenarios {
-  (name, options, exit_code) = each(
-    ("expected-catch", "", u8(0)),
-    ("unmet", "", u8(5)),
-    ("client-called-expect", "--patience 1200", u8(5)),
-    ("expected-false-reply", "", u8(4)),
-  )
-  with_tool(() => {
-    expect run_command(options, input: sample("{name}.txt"))
-      == CommandResult { exit_code, stdout: sample("{name}.out") }
-  })
-}
-
-test "an honest replica's restart gets a line, and the run goes on" with scenarios {
-  name = each(
-    "restart-when-idle",
-    "restart-after-catch",
-    "restart-timeouts",
-    "restart-forgets-votes",
-    "restart-while-waiting",
-    "restart-before-view",
-    "client-called-restart",
-  )
-  with_tool(() => {
-    expect run_command("", input: sample("{name}.txt"))
-      == CommandResult { exit_code: 0, stdout: sample("{name}.out") }
   })
 }
 
@@ -346,17 +277,6 @@ test "a trace has a line for each message that's counted, and changes nothing el
     // With no events, only the trace has a timeline.
     rest = lines.filter(line => not line.contains(" -> ")).join("\n") + "\n"
     expect rest.trim_prefix(" tick\n\n") == plain.stdout and traced.exit_code == plain.exit_code
-  })
-}
-
-test "many seeds get a summary" with scenarios {
-  (name, options, exit_code) = each(
-    ("two-liars-many-seeds", "--patience 200 --runs 100", u8(4)),
-    ("race", "--seed 1000 --runs 10", u8(5)),
-  )
-  with_tool(() => {
-    expect run_command(options, input: sample("{name}.txt"))
-      == CommandResult { exit_code, stdout: sample("{name}.out") }
   })
 }
 

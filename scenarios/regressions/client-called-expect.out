@@ -9,5 +9,5 @@ Replicas
 
 1,200 ticks, 1,684 messages (244 lost, 0 forged)
 UNANSWERED: expect#1 open A
-UNMET: line 4, tick 1200: expect#1 opened ticket 1 (found: no answer)
+UNMET: line 7, tick 1200: expect#1 opened ticket 1 (found: no answer)
 The honest replicas agree, and every accepted reply is true.

@@ -1,3 +1,4 @@
+# r2 restarts between two views, and is still waiting for view 1 afterward.
 lie r0 silent
 drop new-view to r2
 ann: open Login fails

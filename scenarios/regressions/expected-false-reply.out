@@ -16,4 +16,4 @@ Tickets at r2
 11 ticks, 46 messages (2 lost, 0 forged)
 There's more than one liar, so nothing is promised.
 FOOLED: "opened ticket 101" was accepted for ann#1 open A
-UNMET: line 7, tick 11: r2 in view 1 (found: in view 0)
+UNMET: line 9, tick 11: r2 in view 1 (found: in view 0)

@@ -1,3 +1,4 @@
+# r3 restarts before it has executed the request, and has to wait for the votes to be resent.
 drop pre-prepare to r3
 ann: open Login fails
 wait 9

@@ -1,3 +1,4 @@
+# The replicas that caught r0 restart. They stay in view 1, and r1's catch still counts.
 lie r0 equivocate to r3
 ann: open Login fails
 settle

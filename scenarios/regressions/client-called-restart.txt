@@ -1,3 +1,4 @@
+# A client may be called `restart`. A liar's restart gets no line in the report.
 lie r0 silent
 restart r0
 restart: open Login fails

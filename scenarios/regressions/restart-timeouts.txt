@@ -1,3 +1,4 @@
+# A restart sets the timeouts back to zero, so the silent primary lasts longer.
 lie r0 silent
 ann: open Login fails
 wait 30

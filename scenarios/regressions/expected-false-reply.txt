@@ -1,3 +1,5 @@
+# Two liars fool ann. The script expects the false reply, but that doesn't excuse it.
+# Exit code: 4
 lie r0 false-reply
 lie r1 false-reply
 drop reply from r2 r3

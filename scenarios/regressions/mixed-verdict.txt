@@ -1,4 +1,6 @@
-# One false reply is contradicted, two are never checked, and cy gets none. Use --patience 15.
+# One false reply is contradicted, two are never checked, and cy gets none.
+# Options: --patience 15
+# Exit code: 4
 lie r0 false-reply
 lie r1 false-reply
 drop reply from r2 r3
