@@ -89,6 +89,7 @@ test "a script whose comment would hide a step is refused" with scenarios {
   (script, line_number, named) = each(
     ("# a note\rann: open A\r", 1, ""),
     ("ann: open A\n# now r0 goes quiet\u{2028}lie r0 silent\nbo: open B\n", 2, ", such as U+2028"),
+    ("ann: open Login\u{a0}fails\u{202e}\n", 1, ", such as U+202E"),
   )
   with_tool(() => {
     expect run_command("", input: script) == CommandResult {
@@ -104,6 +105,7 @@ test "a line with an invisible character is refused, and the character is named"
     ("ann: open Login fails\nsettle\n\u{a0}\u{a0}#bo: close 1\n", 3, "00A0"),
     ("ann: open Login fails\n\u{feff}ann: close 1\n", 2, "FEFF"),
     ("ann: open Login fails\nann: assign 1 bo\u{200b}\n", 2, "200B"),
+    ("cut bo\n\u{feff}bo: close 1\n", 2, "FEFF"),
     ("\u{feff}\u{feff}#bo: close 1\n", 1, "FEFF"),
   )
   with_tool(() => {
