@@ -8,6 +8,7 @@ import ./protocol {
   primary_of,
 }
 import ./service { Service, keeps_outcomes }
+import ./sweeper { Sweeper }
 import ./tracker { keeps_tickets }
 import ./voter { Voter, forgets_nothing, grows, was_committed }
 
@@ -18,11 +19,11 @@ const window = 64
 pub type Replica {
   pub readonly voter: Voter,
   pub readonly service: Service,
-  decided: Map<Position, Ballot> = Map(),  // These wait for the positions before them.
-  pending: Set<Request> = Set(),  // Heard from their clients, but not executed.
-  waiting: Deque<Request> = Deque(),  // Oldest first. The first isn't executed yet.
+  decided: Map<Position, Ballot> = Map(),           // These wait for the positions before them.
+  pending: Set<Request> = Set(),                    // Heard from their clients, but not executed.
+  waiting: Deque<Request> = Deque(),                // Oldest first. The first isn't executed yet.
   proposals: Map<(View, Position), Entry> = Map(),  // The first that it heard for each position.
-  proposals_kept: Size = 0,  // This many at its start outlasted the last restart.
+  proposal_sweeper: Sweeper = Sweeper(),
   unproposed: Deque<Request> = Deque(),  // Only the primary has any.
   next_position: Position = 0,
   // The latest view change from each replica.

@@ -25,23 +25,14 @@ pub fn Replica.restart(edit self, edit out: Outbox) {
     if vote.ballot.position < @service.log.size { @voter.heard.has(vote) }
   }
 
+  // The log only grows, so what one restart keeps, the next would keep too.
   executed = @service.log.size
   @decided.clear()
   @voter.forget_from(executed)
-  @forget_proposals_from(executed)
+  @proposal_sweeper.retain(edit @proposals, (slot: (View, Position)) => slot.1 < executed)
   @pending.clear()
   @waiting.clear()
   @unproposed.clear()
   (@ticks_stalled, @ticks_waited) = (0, 0)
   out.events.push(:restarted)
-}
-
-// What outlasted one restart outlasts the rest, so this only looks at what has come since.
-fn Replica.forget_proposals_from(edit self, position: Position) {
-  for at in reverse @proposals_kept..@proposals.size {
-    slot = @proposals.key_at(at)
-    if slot.1 >= position { @proposals.swap_remove(slot) }
-  }
-
-  @proposals_kept = @proposals.size
 }

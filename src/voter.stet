@@ -5,6 +5,7 @@ import ./protocol {
   Ballot, Entry, Position, ReplicaId, View, Vote, backing, commitment, holds_for_three, is_quorum,
   primary_of,
 }
+import ./sweeper { Sweeper }
 
 pub type Voter {
   pub readonly id: ReplicaId,
@@ -19,9 +20,7 @@ pub type Voter {
   pub readonly view_changes: Map<View, ViewChange>,
   prepared: Map<Position, Certificate>,
   proposed: Set<Entry> = Set(),  // What it has backed as primary of this view, counting the plan.
-  // This many at the start of `heard` outlasted the last restart. The log only grows, so they'll
-  // outlast the next one too, and it needn't look at them.
-  votes_kept: Size = 0,
+  vote_sweeper: Sweeper = Sweeper(),  // For `heard`.
 }
   // It backs a ballot only in a view that it has entered, and never against that view's plan.
   claim every view, mandate in @mandates { mandate.view == view and view <= @view }
@@ -125,13 +124,13 @@ pub fn Voter.has_ever_heard(self, vote: Vote) -> Bool { @heard.has(vote) or @for
 
 // Forgets the others' votes from this position on. It keeps what it has signed and its
 // certificates, since the others may have acted on those, and going back on them would be as bad as
-// lying.
+// lying. The position must never be lower than it was last time.
 pub fn Voter.forget_from(edit self, position: Position) {
   claim identical(self, Voter {
     ..old self,
     heard: @heard,
     forgotten: @forgotten,
-    votes_kept: @votes_kept,
+    vote_sweeper: @vote_sweeper,
   })
 
   claim every vote in old @heard {
@@ -141,14 +140,11 @@ pub fn Voter.forget_from(edit self, position: Position) {
   claim every vote in @heard { (old @heard).has(vote) }
   claim every vote in @forgotten { (old self).has_ever_heard(vote) }
 
-  for at in reverse @votes_kept..@heard.size {
-    vote = copy @heard.key_at(at)
-    if vote.sender == @id or vote.ballot.position < position { continue }
-    @heard.swap_remove(vote)
+  @vote_sweeper.retain(edit @heard, (vote: Vote) => {
+    if vote.sender == @id or vote.ballot.position < position { return true }
     @forgotten.add(vote)
-  }
-
-  @votes_kept = @heard.size
+    false
+  })
 }
 
 // The first round: backs at most one entry for each position of the current view.
