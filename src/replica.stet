@@ -1,6 +1,7 @@
 // One replica: it orders requests by three rounds of messages, and executes them in that order.
 part replica_views, replica_resending, replica_restarting
 
+import ./backlog { Backlog }
 import ./evidence { NewView, ViewChange, ballots_in, has_no_ties, plan_from }
 import ./messages { Address, Cause, Message, Outbox, Status }
 import ./protocol {
@@ -19,9 +20,8 @@ const window = 64
 pub type Replica {
   pub readonly voter: Voter,
   pub readonly service: Service,
-  decided: Map<Position, Ballot> = Map(),           // These wait for the positions before them.
-  pending: Set<Request> = Set(),                    // Heard from their clients, but not executed.
-  waiting: Deque<Request> = Deque(),                // Oldest first. The first isn't executed yet.
+  decided: Map<Position, Ballot> = Map(),  // These wait for the positions before them.
+  backlog: Backlog = Backlog(),
   proposals: Map<(View, Position), Entry> = Map(),  // The first that it heard for each position.
   proposal_sweeper: Sweeper = Sweeper(),
   unproposed: Deque<Request> = Deque(),  // Only the primary has any.
@@ -112,7 +112,8 @@ pub fn Replica.tick(edit self, edit out: Outbox) {
   // The 40 is written out, so that a slip in `base_timeout` can't change it here too.
   spec timeout = 40 * (old @voter.view + 1)
   spec is_overdue = (old self).is_owed_progress()
-    and (old @ticks_stalled + 1 >= timeout or old @ticks_waited + 1 >= timeout + old @pending.size)
+    and (old @ticks_stalled + 1 >= timeout
+      or old @ticks_waited + 1 >= timeout + old @backlog.requests.size)
 
   // It leaves a view just when that view's time is up, and until then it counts each tick once.
   claim @voter.view == if is_overdue { old @voter.view + 1 } else { old @voter.view }
@@ -127,9 +128,7 @@ pub fn Replica.tick(edit self, edit out: Outbox) {
 
 fn Replica.on_request(edit self, request: Request, edit out: Outbox) {
   if @service.state.outcomes.has(request) { return @reply_to(request, edit out) }
-  if not @pending.add(request) { return }
-  @waiting.push_back(request)
-  if @is_primary() { @unproposed.push_back(request) }
+  if @backlog.add(request) and @is_primary() { @unproposed.push_back(request) }
 }
 
 // A repeated vote is handled again, since a proposal may have been outside the window the first
@@ -206,14 +205,9 @@ fn Replica.execute_decided(edit self, edit out: Outbox) {
     @service.execute(ballot)
     @ticks_stalled = 0
     if ballot.entry is :request(request) {
-      @pending.swap_remove(request)
+      if @backlog.remove(request) { @ticks_waited = 0 }
       @reply_to(request, edit out)
     }
-  }
-
-  while @waiting.first() is some(oldest) and not @pending.has(oldest) {
-    _ = @waiting.pop_front()
-    @ticks_waited = 0
   }
 }
 

@@ -370,16 +370,16 @@ test "a primary gives each request that it hears one position in its view, count
   turns: List<Turn>,
 ) {
   set_time_limit(120s)
-  var primary = Replica(:r1), positions = List<Entry>(), waiting = List<Entry>()
+  var primary = Replica(:r1), positions = List<Entry>(), requests = List<Entry>()
   for turn in [Turn.take_over(first_plan)] + turns {
     match turn {
       :hear(number) => {
         _ = primary.feed([:request(opening(number))])
-        waiting.push_unique(:request(opening(number)))
+        requests.push_unique(:request(opening(number)))
       }
       :restart => {
         primary.reboot()
-        waiting.clear()
+        requests.clear()
       }
       :execute => if positions.get(primary.service.log.size) is some(entry) {
         ballot = Ballot { view: primary.voter.view, position: primary.service.log.size, entry }
@@ -395,7 +395,7 @@ test "a primary gives each request that it hears one position in its view, count
       }
     }
 
-    for entry in waiting { positions.push_unique(entry) }
+    for entry in requests { positions.push_unique(entry) }
     view = primary.voter.view
     expect primary.voter.backed.filter((slot, _) => slot.0 == view).values() == positions
   }

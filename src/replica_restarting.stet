@@ -10,8 +10,8 @@ pub spec fn stands_as_before(was: Replica, now: Replica) -> Bool {
 
 // It has no request to wait for and nothing decided, and its timeouts count from zero.
 pub spec fn has_no_work(replica: Replica) -> Bool {
-  replica.pending.is_empty()
-    and replica.waiting.is_empty()
+  replica.backlog.requests.is_empty()
+    and replica.backlog.arrivals.is_empty()
     and replica.unproposed.is_empty()
     and replica.decided.is_empty()
     and replica.ticks_stalled == 0
@@ -30,8 +30,7 @@ pub fn Replica.restart(edit self, edit out: Outbox) {
   @decided.clear()
   @voter.forget_from(executed)
   @proposal_sweeper.retain(edit @proposals, (slot: (View, Position)) => slot.1 < executed)
-  @pending.clear()
-  @waiting.clear()
+  @backlog.clear()
   @unproposed.clear()
   (@ticks_stalled, @ticks_waited) = (0, 0)
   out.events.push(:restarted)

@@ -5,7 +5,7 @@ const base_timeout = 40
 
 // A replica that left alone mustn't time out again, or the others could never catch up with it.
 fn Replica.is_owed_progress(self) -> Bool {
-  if @voter.is_active() { not @waiting.is_empty() } else { @has_quorum_left() }
+  if @voter.is_active() { not @backlog.is_empty() } else { @has_quorum_left() }
 }
 
 fn Replica.watch_primary(edit self, edit out: Outbox) {
@@ -17,8 +17,9 @@ fn Replica.watch_primary(edit self, edit out: Outbox) {
   @ticks_waited += 1
   if @ticks_stalled >= timeout {
     @leave_for(@voter.view + 1, :timeout, edit out)
-  } else if @ticks_waited >= timeout + @pending.size {
-    // A busy primary gets a tick more for each request in the queue, but can't starve one for good.
+  } else if @ticks_waited >= timeout + @backlog.size() {
+    // A busy primary gets a tick more for each request in the backlog, but can't starve one for
+    // good.
     @leave_for(@voter.view + 1, :starved, edit out)
   }
 }
@@ -148,5 +149,5 @@ fn Replica.start_view(edit self, plan: [Entry], edit out: Outbox) {
   @next_position = plan.size
   @unproposed.clear()
   if not @is_primary() { return }
-  for request in @waiting { @unproposed.push_back(request) }
+  for request in @backlog.arrivals { @unproposed.push_back(request) }
 }
