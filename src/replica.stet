@@ -17,21 +17,27 @@ import ./voter { Voter, forgets_nothing, grows, was_committed }
 // make every later plan huge. A primary uses half of it, to leave room for backups that lag.
 const window = 64
 
+// How many ticks a replica has been owed progress in this view. Leaving a view, entering one and
+// restarting each give it new timers.
+data Timers {
+  stalled: Size = 0,         // Since it last executed anything.
+  oldest_request: Size = 0,  // Since that became the oldest in its backlog.
+}
+
 pub type Replica {
   pub readonly voter: Voter,
   pub readonly service: Service,
   decided: Map<Position, Ballot> = Map(),  // These wait for the positions before them.
   backlog: Backlog = Backlog(),
-  proposals: Map<(View, Position), Entry> = Map(),  // The first that it heard for each position.
-  proposal_sweeper: Sweeper = Sweeper(),
-  unproposed: Deque<Request> = Deque(),  // Only the primary has any.
+  proposals_heard: Map<(View, Position), Entry> = Map(),  // The first for each position.
+  proposal_sweeper: Sweeper = Sweeper(),                  // For `proposals_heard`.
+  unproposed: Deque<Request> = Deque(),                   // Only the primary has any.
   next_position: Position = 0,
   // The latest view change from each replica.
   departures: Map<ReplicaId, Frozen<ViewChange>> = Map(),
   announced: Frozen<NewView>? = none,  // The last view that it announced as primary.
-  ticks_stalled: Size = 0,             // Since it last executed anything in this view.
-  ticks_waited: Size = 0,              // For the oldest request, in this view.
-  age: Size = 0,                       // In ticks.
+  timers: Timers = Timers {},
+  age: Size = 0,  // In ticks.
 }
   // It executes at each position only what a quorum has committed to there.
   claim every position, ballot in @service.log {
@@ -112,13 +118,14 @@ pub fn Replica.tick(edit self, edit out: Outbox) {
   // The 40 is written out, so that a slip in `base_timeout` can't change it here too.
   spec timeout = 40 * (old @voter.view + 1)
   spec is_overdue = (old self).is_owed_progress()
-    and (old @ticks_stalled + 1 >= timeout
-      or old @ticks_waited + 1 >= timeout + old @backlog.requests.size)
+    and (old @timers.stalled + 1 >= timeout
+      or old @timers.oldest_request + 1 >= timeout + old @backlog.requests.size)
 
   // It leaves a view just when that view's time is up, and until then it counts each tick once.
   claim @voter.view == if is_overdue { old @voter.view + 1 } else { old @voter.view }
   claim if (old self).is_owed_progress() and not is_overdue {
-    @ticks_stalled == old @ticks_stalled + 1 and @ticks_waited == old @ticks_waited + 1
+    @timers.stalled == old @timers.stalled + 1
+      and @timers.oldest_request == old @timers.oldest_request + 1
   }
 
   @age += 1
@@ -168,7 +175,7 @@ fn Replica.propose(edit self, edit out: Outbox) {
 
 fn Replica.on_proposal(edit self, ballot: Ballot, edit out: Outbox) {
   slot = (ballot.view, ballot.position)
-  first = Ballot { ..ballot, entry: @proposals.get_or_insert(slot, ballot.entry) }
+  first = Ballot { ..ballot, entry: @proposals_heard.get_or_insert(slot, ballot.entry) }
   if first == ballot {
     if ballot.position < @window_start() + window { @back(ballot, edit out) }
   } else if ballot.view == @voter.view {
@@ -186,7 +193,7 @@ fn Replica.on_proposal(edit self, ballot: Ballot, edit out: Outbox) {
 // is honest, it can catch the primary once it's shown the proposal that this replica got.
 fn Replica.compare_stories(self, prepare: Vote, edit out: Outbox) {
   ballot = prepare.ballot
-  if @proposals.get((ballot.view, ballot.position)) is some(entry) and entry != ballot.entry {
+  if @proposals_heard.get((ballot.view, ballot.position)) is some(entry) and entry != ballot.entry {
     proposal = backing(primary_of(ballot.view), Ballot { ..ballot, entry })
     out.send(:replica(prepare.sender), :vote(proposal))
   }
@@ -203,9 +210,9 @@ fn Replica.commit(edit self, ballot: Ballot, edit out: Outbox) {
 fn Replica.execute_decided(edit self, edit out: Outbox) {
   while @decided.swap_remove(@service.log.size) is some(ballot) {
     @service.execute(ballot)
-    @ticks_stalled = 0
+    @timers.stalled = 0
     if ballot.entry is :request(request) {
-      if @backlog.remove(request) { @ticks_waited = 0 }
+      if @backlog.remove(request) { @timers.oldest_request = 0 }
       @reply_to(request, edit out)
     }
   }

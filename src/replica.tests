@@ -355,9 +355,9 @@ test "each restart forgets just the others' votes and the proposals that are pas
 
     executed = backup.service.log.size
     votes = backup.voter.heard.filter(vote => vote.sender == :r1 or vote.ballot.position < executed)
-    proposals = backup.proposals.filter((slot, _) => slot.1 < executed)
+    proposals = backup.proposals_heard.filter((slot, _) => slot.1 < executed)
     backup.reboot()
-    expect backup.voter.heard == votes and backup.proposals == proposals
+    expect backup.voter.heard == votes and backup.proposals_heard == proposals
   }
 }
 

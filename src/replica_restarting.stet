@@ -14,8 +14,8 @@ pub spec fn has_no_work(replica: Replica) -> Bool {
     and replica.backlog.arrivals.is_empty()
     and replica.unproposed.is_empty()
     and replica.decided.is_empty()
-    and replica.ticks_stalled == 0
-    and replica.ticks_waited == 0
+    and replica.timers.stalled == 0
+    and replica.timers.oldest_request == 0
 }
 
 pub fn Replica.restart(edit self, edit out: Outbox) {
@@ -29,9 +29,9 @@ pub fn Replica.restart(edit self, edit out: Outbox) {
   executed = @service.log.size
   @decided.clear()
   @voter.forget_from(executed)
-  @proposal_sweeper.retain(edit @proposals, (slot: (View, Position)) => slot.1 < executed)
+  @proposal_sweeper.retain(edit @proposals_heard, (slot: (View, Position)) => slot.1 < executed)
   @backlog.clear()
   @unproposed.clear()
-  (@ticks_stalled, @ticks_waited) = (0, 0)
+  @timers = Timers {}
   out.events.push(:restarted)
 }

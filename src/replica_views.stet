@@ -13,11 +13,11 @@ fn Replica.watch_primary(edit self, edit out: Outbox) {
 
   // Each view gets longer than the last, so that one is long enough however slow the network is.
   timeout = base_timeout * (@voter.view + 1)
-  @ticks_stalled += 1
-  @ticks_waited += 1
-  if @ticks_stalled >= timeout {
+  @timers.stalled += 1
+  @timers.oldest_request += 1
+  if @timers.stalled >= timeout {
     @leave_for(@voter.view + 1, :timeout, edit out)
-  } else if @ticks_waited >= timeout + @backlog.size() {
+  } else if @timers.oldest_request >= timeout + @backlog.size() {
     // A busy primary gets a tick more for each request in the backlog, but can't starve one for
     // good.
     @leave_for(@voter.view + 1, :starved, edit out)
@@ -34,7 +34,7 @@ fn Replica.has_quorum_left(self) -> Bool {
 
 fn Replica.leave_for(edit self, view: View, cause: Cause, edit out: Outbox) {
   change = @voter.leave_for(view) else panic("a replica only leaves for a later view")
-  (@ticks_stalled, @ticks_waited) = (0, 0)
+  @timers = Timers {}
   @unproposed.clear()
   out.events.push(:left_for(view, cause))
   out.broadcast(:view_change(Frozen.of(change)))
@@ -130,7 +130,7 @@ fn Replica.start_view(edit self, plan: [Entry], edit out: Outbox) {
   claim out.events == old out.events
 
   view = @voter.view
-  (@ticks_stalled, @ticks_waited) = (0, 0)
+  @timers = Timers {}
 
   // It votes again even on what it has executed, since the others may need that vote.
   for position, entry in plan {
@@ -141,7 +141,7 @@ fn Replica.start_view(edit self, plan: [Entry], edit out: Outbox) {
 
   // Proposals may have overtaken the new view on their way here.
   for position in plan.size..plan.size + window {
-    if @proposals.get((view, position)) is some(entry) {
+    if @proposals_heard.get((view, position)) is some(entry) {
       @back(Ballot { view, position, entry }, edit out)
     }
   }

@@ -19,7 +19,8 @@ pub type Voter {
   pub readonly committed: Set<Ballot>,
   pub readonly view_changes: Map<View, ViewChange>,
   prepared: Map<Position, Certificate>,
-  proposed: Set<Entry> = Set(),  // What it has backed as primary of this view, counting the plan.
+  // What it has backed as primary of this view, counting the plan.
+  own_proposals: Set<Entry> = Set(),
   vote_sweeper: Sweeper = Sweeper(),  // For `heard`.
 }
   // It backs a ballot only in a view that it has entered, and never against that view's plan.
@@ -27,11 +28,11 @@ pub type Voter {
   claim every slot, entry in @backed {
     slot.0 == 0 or (@mandates.get(slot.0) is some(mandate) and allows(mandate.plan, slot.1, entry))
   }
-  // `proposed` has just those entries that it has given a position in this view.
+  // `own_proposals` has just those entries that it has given a position in this view.
   claim every slot, entry in @backed {
-    if slot.0 == @view and primary_of(@view) == @id { @proposed.has(entry) }
+    if slot.0 == @view and primary_of(@view) == @id { @own_proposals.has(entry) }
   }
-  claim every entry in @proposed {
+  claim every entry in @own_proposals {
     any slot, held in @backed { slot.0 == @view and held == entry }
   }
   // It commits only to what a quorum has backed, and keeps a certificate that's at least as late.
@@ -156,7 +157,7 @@ pub fn Voter.back(edit self, ballot: Ballot) -> Vote? {
   }
 
   @backed[slot] = ballot.entry
-  if primary_of(@view) == @id { @proposed.add(ballot.entry) }
+  if primary_of(@view) == @id { @own_proposals.add(ballot.entry) }
   backing(@id, ballot)
 }
 
@@ -190,7 +191,7 @@ pub fn Voter.leave_for(edit self, view: View) -> ViewChange? {
 
   change = ViewChange { sender: @id, view, prepared: @prepared.values() }
   @view = view
-  @proposed.clear()
+  @own_proposals.clear()
   @view_changes[view] = change
   change
 }
@@ -205,7 +206,7 @@ pub fn Voter.enter(edit self, take mandate: Mandate) {
   require @may_enter(mandate.view)
 
   @view = mandate.view
-  @proposed.clear()
+  @own_proposals.clear()
   @mandates[mandate.view] = mandate
 }
 
@@ -213,7 +214,7 @@ pub fn Voter.has_backed(self, ballot: Ballot) -> Bool {
   @backed.get((ballot.view, ballot.position)) == ballot.entry
 }
 
-pub fn Voter.has_proposed(self, entry: Entry) -> Bool { @proposed.has(entry) }
+pub fn Voter.has_proposed(self, entry: Entry) -> Bool { @own_proposals.has(entry) }
 
 // This stands in for checking a signature.
 pub fn Voter.has_signed(self, vote: Vote) -> Bool {
