@@ -4,6 +4,7 @@ import ./evidence { ViewChange }
 import ./messages { Address, Envelope, Message }
 import ./network { Delay, Filter, Kind }
 import ./protocol { Entry, Reply, backing, primary_of }
+import ./script { parse }
 import ./simulation { Settings, Step, play }
 import ./tracker { Operation, Outcome }
 
@@ -59,11 +60,6 @@ fn model_outcomes(requests: [Request]) -> Map<Request, Outcome> {
   outcomes
 }
 
-fn check_random_script(seed: u64, liar: ReplicaId) {
-  var rng = random.new(seed)
-  check_script(List.filled_by(40, _ => random_step(edit rng, liar)), seed)
-}
-
 fn check_script(steps: [Step], seed: u64) {
   run = play(steps + [:heal], Settings { seed })
   expect Audit.of(run) == clean
@@ -86,11 +82,21 @@ test "under any one liar, clients get a single tracker's answers once the networ
   liar: ReplicaId,
 ) {
   set_time_limit(120s)
-  check_random_script(seed, liar)
+  var rng = random.new(seed)
+  check_script(List.filled_by(40, _ => random_step(edit rng, liar)), seed)
 }
 
-test "a liar that shows its new view to one replica doesn't strand the other two" {
-  check_random_script(327705, :r1)
+// r0 and r2 leave for view 1, and r1 shows that view only to r3, which hasn't heard them leave. r3
+// still has to tell them that it has left view 0, or their timers would never start.
+test "a liar that shows its new view to one replica doesn't strand the other two" (seed: u64) {
+  script = """
+    lie r1 silent to r0 r2
+    drop commit to r0 r2
+    drop view-change to r3
+    ann: open Login fails
+    wait 50
+    """
+  check_script(parse(script), seed)
 }
 
 // Has up to four replicas restart after each step, and a few ticks into each wait.
