@@ -15,11 +15,11 @@ fn troubled_handovers(seed: u64, delay: Delay) -> Simulation {
     :ask("ann", :open("trouble")),
     :wait(35),
   ]
-  steps = start + List.filled_by(30, _ => random_step(edit rng, liars)) + [:heal]
+  steps = start + List.filled_by(30, _ => handover_step(edit rng, liars)) + [:heal]
   play(steps, Settings { seed, patience: 100, is_traced: true })
 }
 
-fn random_step(edit rng: random.Rng, liars: [ReplicaId]) -> Step {
+fn handover_step(edit rng: random.Rng, liars: [ReplicaId]) -> Step {
   any_lie = Lie.all[rng.below(Lie.all.size)]
   lies: List<Lie> = [:bad_plan, :thin_evidence, :hide_evidence, :silent, any_lie]
   liar = liars[rng.below(liars.size)]
