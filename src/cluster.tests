@@ -1,5 +1,6 @@
 import random
-import ./evidence { NewView, plan_from }
+import ./evidence { plan_from }
+import ./message_helpers { announcing, view_change }
 import ./messages { Status }
 import ./protocol { Ballot, Phase, commitment }
 
@@ -42,10 +43,10 @@ test "a liar can't sign for anyone else, even inside evidence" {
     :vote(backing(:r3, Ballot { ..ballot, entry: :request(invented) })),
     :vote(backing(:r0, ballot)),
     :vote(commitment(:r2, ballot)),
-    :view_change(Frozen.of(unsigned)),
-    :view_change(Frozen.of(padded)),
-    :new_view(Frozen.of(NewView { view: 3, evidence: [unsigned], plan: [] })),
-    :new_view(Frozen.of(NewView { view: 3, evidence: [padded], plan: [] })),
+    view_change(unsigned),
+    view_change(padded),
+    announcing(3, [unsigned], []),
+    announcing(3, [padded], []),
     :reply(Reply { sender: :r2, request, outcome: :opened(1) }),
   ]
   for forgery in forgeries { expect cluster.deliver(from_liar(forgery)) fails Forgery {} }
@@ -63,9 +64,9 @@ fn carrying(entry: Entry) -> List<Message> {
   [
     :vote(backing(:r3, own)),
     :vote(commitment(:r3, own)),
-    :view_change(Frozen.of(change)),
-    :new_view(Frozen.of(NewView { view: 3, evidence: [change], plan: [] })),
-    :new_view(Frozen.of(NewView { view: 3, evidence: [], plan: [:no_op, entry] })),
+    view_change(change),
+    announcing(3, [change], []),
+    announcing(3, [], [:no_op, entry]),
   ]
 }
 
@@ -93,7 +94,7 @@ test "even three liars can't make a replica back an invented request through a p
   var cluster = Cluster(liars)
   certificate = Certificate { ballot, voters: liars }
   evidence = liars.map(sender => ViewChange { sender, view: 3, prepared: [certificate] })
-  new_view = from_liar(:new_view(Frozen.of(NewView { view: 3, evidence, plan: [ballot.entry] })))
+  new_view = from_liar(announcing(3, evidence, [ballot.entry]))
   expect cluster.deliver(new_view) fails Forgery {}
 
   _ = cluster.ask("ann", request.operation)
@@ -107,11 +108,11 @@ test "a liar can sign anything in its own name, and pass on what others signed" 
   lies: List<Message> = [
     :vote(commitment(:r3, Ballot { ..ballot, entry: :no_op })),
     :vote(backing(:r0, ballot)),
-    :view_change(Frozen.of(ViewChange {
+    view_change(ViewChange {
       sender: :r3,
       view: 9,
       prepared: [Certificate { ballot, voters: [:r0, :r2] }],
-    })),
+    }),
     :reply(Reply { sender: :r3, request, outcome: :opened(7) }),
   ]
   for lie in lies { expect cluster.deliver(from_liar(lie)) succeeds }
@@ -156,14 +157,14 @@ fn Siege.made_up(edit self, victim: ReplicaId) -> Message {
   certificate = Certificate { ballot: told, voters: @rng.sample(ReplicaId.all, @rng.between(1, 3)) }
   own = ViewChange { sender: @liar, view, prepared: List.filled(@rng.below(2), certificate) }
   match @rng.below(8) {
-    0 => :view_change(Frozen.of(own))
+    0 => view_change(own)
     1 => {
       evidence = (@changes + [own]).filter(
         change => change.view == view
           and @cluster.is_signed_change(change)
           and change.is_well_formed()
       )
-      :new_view(Frozen.of(NewView { view, plan: plan_from(evidence), evidence }))
+      announcing(view, evidence, plan_from(evidence))
     }
     2 => :status(Status { executed: other.position, lowest_open_view: view, your_departure: view })
     else => :vote(Vote { sender: @liar, phase: Phase.all[@rng.below(3)], ballot: told })

@@ -1,4 +1,4 @@
-import ./evidence { Certificate }
+import ./message_helpers { announcing, departures, leaving, view_change }
 import ./protocol { Phase, commitment }
 
 fn opening(number: Size) -> Request {
@@ -71,11 +71,6 @@ test "the primary holds requests back until there's room in its window" {
     == :vote(backing(:r0, ballot_for(window / 2, window / 2)))
 }
 
-fn leaving(sender: ReplicaId, view: View, prepared: [Ballot] = []) -> ViewChange {
-  certificates = prepared.map(ballot => Certificate { ballot, voters: [:r0, :r2, :r3] })
-  ViewChange { sender, view, prepared: certificates }
-}
-
 fn Replica.view_after(edit self, ticks: Size) -> View {
   var out = Outbox { owner: :replica(@voter.id) }
   for _ in 0..ticks { @tick(edit out) }
@@ -89,10 +84,7 @@ test "a replica leaves when a request waits too long, and goes no further until 
   _ = backup.feed([:request(opening(0))])
   expect backup.view_after(base_timeout - 1) == 0 and backup.view_after(1) == 1
   expect backup.view_after(1000) == 1
-  _ = backup.feed([
-    :view_change(Frozen.of(leaving(:r0, 1))),
-    :view_change(Frozen.of(leaving(:r3, 5))),
-  ])
+  _ = backup.feed([view_change(leaving(:r0, 1)), view_change(leaving(:r3, 5))])
   expect backup.view_after(2 * base_timeout - 1) == 1 and backup.view_after(1) == 2
 }
 
@@ -106,13 +98,9 @@ test "serving a later request only buys the primary a tick for each that's pendi
 
 test "a replica follows two others, but not one, and not a malformed view change" {
   var backup = Replica(:r1)
-  expect backup.feed([
-    :view_change(Frozen.of(leaving(:r0, 7))),
-    :view_change(Frozen.of(leaving(:r0, 8))),
-  ]) == []
-  expect backup.feed([:view_change(Frozen.of(leaving(:r2, 2, [ballot_for(0, 0, view: 2)])))]) == []
-  expect backup.feed([:view_change(Frozen.of(leaving(:r2, 2)))])
-    == [:view_change(Frozen.of(leaving(:r1, 2)))]
+  expect backup.feed([view_change(leaving(:r0, 7)), view_change(leaving(:r0, 8))]) == []
+  expect backup.feed([view_change(leaving(:r2, 2, [ballot_for(0, 0, view: 2)]))]) == []
+  expect backup.feed([view_change(leaving(:r2, 2))]) == [view_change(leaving(:r1, 2))]
 }
 
 test "a backup shows its proposal to one that disagrees, and leaves on seeing two" {
@@ -120,8 +108,7 @@ test "a backup shows its proposal to one that disagrees, and leaves on seeing tw
   var backup = Replica(:r1)
   _ = backup.feed([:vote(first)])
   expect backup.feed([:vote(backing(:r3, second.ballot))]) == [:vote(first)]
-  expect backup.feed([:vote(second)])
-    == [:vote(first), :vote(second), :view_change(Frozen.of(leaving(:r1, 1)))]
+  expect backup.feed([:vote(second)]) == [:vote(first), :vote(second), view_change(leaving(:r1, 1))]
 }
 
 test "a new primary proposes the plan again, and then the requests that aren't in it" {
@@ -132,22 +119,18 @@ test "a new primary proposes the plan again, and then the requests that aren't i
     leaving(:r2, 1, [ballot_for(1, 1)]),
     leaving(:r3, 1),
   ]
-  expect primary.feed(
-    [:view_change(Frozen.of(evidence[1])), :view_change(Frozen.of(evidence[2]))],
-    from: :r1,
-  )
-    == [
-      :view_change(Frozen.of(evidence[0])),
-      :new_view(Frozen.of(NewView { view: 1, evidence, plan: [:no_op, :request(opening(1))] })),
-      :vote(backing(:r1, Ballot { view: 1, position: 0, entry: :no_op })),
-      :vote(backing(:r1, ballot_for(1, 1, view: 1))),
-      :vote(backing(:r1, ballot_for(0, 2, view: 1))),
-    ]
+  expect primary.feed(evidence[1..].map(view_change), from: :r1) == [
+    view_change(evidence[0]),
+    announcing(1, evidence, [:no_op, :request(opening(1))]),
+    :vote(backing(:r1, Ballot { view: 1, position: 0, entry: :no_op })),
+    :vote(backing(:r1, ballot_for(1, 1, view: 1))),
+    :vote(backing(:r1, ballot_for(0, 2, view: 1))),
+  ]
 }
 
 fn second_view(plan: [Entry]) -> Message {
   evidence = [ReplicaId.r0, :r2, :r3].map(id => leaving(id, 2))
-  :new_view(Frozen.of(NewView { view: 2, evidence, plan }))
+  announcing(2, evidence, plan)
 }
 
 test "a backup enters a new view from its primary alone, and backs a proposal that came early" {
@@ -155,17 +138,14 @@ test "a backup enters a new view from its primary alone, and backs a proposal th
   var backup = Replica(:r1)
   expect backup.feed([:vote(backing(:r2, early)), second_view([])], from: :r3) == []
   expect backup.feed([second_view([])])
-    == [:view_change(Frozen.of(leaving(:r1, 2))), :vote(backing(:r1, early))]
+    == [view_change(leaving(:r1, 2)), :vote(backing(:r1, early))]
 }
 
 test "a bad plan unseats its own primary, and no other" {
   var backup = Replica(:r1)
   expect backup.feed([second_view([:no_op])]) == [] and backup.voter.view == 0
-  _ = backup.feed([
-    :view_change(Frozen.of(leaving(:r0, 2))),
-    :view_change(Frozen.of(leaving(:r3, 2))),
-  ])
-  expect backup.feed([second_view([:no_op])]) == [:view_change(Frozen.of(leaving(:r1, 3)))]
+  _ = backup.feed(departures([:r0, :r3], 2))
+  expect backup.feed([second_view([:no_op])]) == [view_change(leaving(:r1, 3))]
 }
 
 test "two stories about a later view don't unseat a working primary" {
@@ -176,11 +156,7 @@ test "two stories about a later view don't unseat a working primary" {
 
 test "a new primary gets a whole timeout, however long its view took to arrive" {
   var backup = Replica(:r1)
-  _ = backup.feed([
-    :request(opening(0)),
-    :view_change(Frozen.of(leaving(:r0, 2))),
-    :view_change(Frozen.of(leaving(:r3, 2))),
-  ])
+  _ = backup.feed([Message.request(opening(0))] + departures([:r0, :r3], 2))
   expect backup.view_after(3 * base_timeout - 1) == 2
   _ = backup.feed([second_view([])])
   expect backup.view_after(3 * base_timeout - 1) == 2 and backup.view_after(1) == 3
@@ -191,9 +167,9 @@ test "view v gets 40 × (v + 1) ticks to arrive, and as many to make progress" (
   evidence = [ReplicaId.r0, :r2, :r3].map(id => leaving(id, view))
   var backup = Replica(:r1)
   _ = backup.feed([:request(opening(0))])
-  _ = backup.feed(evidence.map(change => Message.view_change(Frozen.of(change))))
+  _ = backup.feed(evidence.map(view_change))
   if each(false, true) {
-    _ = backup.feed([:new_view(Frozen.of(NewView { view, evidence, plan: [] }))], primary_of(view))
+    _ = backup.feed([announcing(view, evidence, [])], primary_of(view))
     expect backup.voter.is_active()
   }
 
@@ -206,7 +182,7 @@ test "the window starts where the plan ends, for a proposal that's early or on t
   plan = List.filled(99, Entry.no_op) + [prepared.entry]
   (inside, outside) = (ballot_for(1, 163, view: 2), ballot_for(2, 164, view: 2))
   var messages: List<Message> = [:vote(backing(:r2, inside)), :vote(backing(:r2, outside))]
-  messages.insert(each(0, 2), :new_view(Frozen.of(NewView { view: 2, evidence, plan })))
+  messages.insert(each(0, 2), announcing(2, evidence, plan))
 
   var backup = Replica(:r1)
   _ = backup.feed(messages)
@@ -272,7 +248,7 @@ test "a restart forgets a proposal that came before its view" {
   var backup = Replica(:r1)
   _ = backup.feed([:vote(backing(:r2, ballot_for(0, 0, view: 2)))])
   backup.reboot()
-  expect backup.feed([second_view([])]) == [:view_change(Frozen.of(leaving(:r1, 2)))]
+  expect backup.feed([second_view([])]) == [view_change(leaving(:r1, 2))]
 }
 
 test "after a restart it resends the commits for what it executed, and its own open votes" {
@@ -290,7 +266,7 @@ test "after a restart it backs no second story, and catches the primary once it 
   _ = backup.feed([:vote(first)])
   backup.reboot()
   expect backup.feed([:vote(second)]) == []
-  expect backup.feed([:vote(first)]).last() == :view_change(Frozen.of(leaving(:r1, 1)))
+  expect backup.feed([:vote(first)]).last() == view_change(leaving(:r1, 1))
 }
 
 test "a restart keeps the proposal for a position that's executed" {
@@ -304,10 +280,7 @@ test "a restart keeps the proposal for a position that's executed" {
 
 test "a restart keeps the view that it's waiting for, and gives that a whole timeout" {
   var backup = Replica(:r1)
-  _ = backup.feed([
-    :view_change(Frozen.of(leaving(:r0, 2))),
-    :view_change(Frozen.of(leaving(:r3, 2))),
-  ])
+  _ = backup.feed(departures([:r0, :r3], 2))
   expect backup.view_after(3 * base_timeout - 1) == 2
   backup.reboot()
   expect not backup.voter.is_active()
@@ -336,8 +309,7 @@ test "what a primary proposed before a restart doesn't hold it back in a later v
   var primary = Replica(:r0)
   _ = primary.feed([:request(opening(0))])
   primary.reboot()
-  changes = [ReplicaId.r1, :r2].map(id => Message.view_change(Frozen.of(leaving(id, 4))))
-  _ = primary.feed(changes, from: :r0)
+  _ = primary.feed(departures([:r1, :r2], 4), from: :r0)
   expect primary.feed([:request(opening(0))]) == [:vote(backing(:r0, ballot_for(0, 0, view: 4)))]
 }
 
@@ -390,7 +362,7 @@ test "a primary gives each request that it hears one position in its view, count
         var prepared = copy primary.service.log
         for number in plan.first_items(3) { prepared.push(ballot_for(number, prepared.size)) }
         changes = [leaving(:r2, view, prepared), leaving(:r3, view)]
-        _ = primary.feed(changes.map(change => Message.view_change(Frozen.of(change))), from: :r1)
+        _ = primary.feed(changes.map(view_change), from: :r1)
         positions = prepared.map(ballot => ballot.entry)
       }
     }

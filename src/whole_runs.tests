@@ -3,6 +3,7 @@
 import ./adversary { Lie, Tactic }
 import ./audit { Audit }
 import ./evidence { ViewChange }
+import ./message_helpers { view_change }
 import ./messages { Address, Envelope, Message }
 import ./network { Filter }
 import ./protocol { Entry, ReplicaId, Reply, Request, backing, primary_of }
@@ -107,7 +108,7 @@ test "a vote, a view change or a reply counts only if the replica that it names 
 
     for change in voter.mandates.values().flat_map(mandate => mandate.evidence) {
       expect change.sender == primary_of(change.view)
-        or sent.has((change.sender, :view_change(Frozen.of(change))))
+        or sent.has((change.sender, view_change(change)))
       for certificate in change.prepared {
         for signer in certificate.voters {
           vote = backing(signer, certificate.ballot)
