@@ -1,13 +1,7 @@
 #!/bin/bash
 # Restarting a replica that lags behind a long log mustn't cost more than restarting another.
 set -eu
-
-# Prints the milliseconds of CPU time that it takes to play the script on standard input.
-cost() {
-  local TIMEFORMAT=%3U
-  { time "$PROGRAM" "$@" > out; } 2> seconds || return 1
-  echo $((10#$(tr -dc 0-9 < seconds)))
-}
+source "$(dirname "$0")/cost.bash"
 
 # r1 misses every commit, and then takes over as primary.
 takeover() {

@@ -1,20 +1,19 @@
 #!/bin/bash
 # A fault can keep the replicas resending for good. A tick of that mustn't cost more after a long log.
 set -eu
+source "$(dirname "$0")/cost.bash"
 
-# Prints the milliseconds of CPU time that it takes to play REQUESTS, and then FAULT for TICKS.
-cost() {
-  local requests=$1 fault=$2 ticks=$3 TIMEFORMAT=%3U
-  seq "$requests" | awk '{ print "client" ($1 % 50) ": open Ticket " $1 }' > script
-  printf 'settle\n%s\nann: close 1\nwait %s\nheal\n' "$fault" "$ticks" >> script
-  { time "$PROGRAM" script > out; } 2> seconds || return 1
-  echo $((10#$(tr -dc 0-9 < seconds)))
+# Plays REQUESTS, and then FAULT for TICKS.
+stall() {
+  local requests=$1 fault=$2 ticks=$3
+  seq "$requests" | awk '{ print "client" ($1 % 50) ": open Ticket " $1 }'
+  printf 'settle\n%s\nann: close 1\nwait %s\nheal\n' "$fault" "$ticks"
 }
 
 check() {
-  log=$(cost 3000 "$1" 100)
-  wait=$(cost 100 "$1" 50000)
-  both=$(cost 3000 "$1" 50000)
+  log=$(stall 3000 "$1" 100 | cost)
+  wait=$(stall 100 "$1" 50000 | cost)
+  both=$(stall 3000 "$1" 50000 | cost)
   echo "$1: $log ms for the log, $wait ms for the wait, and $both ms for both"
   test "$both" -le $((3 * (log + wait) + 500))
 }
