@@ -3,6 +3,7 @@ import ./evidence { Mandate, NewView, ViewChange, ballots_in, has_no_ties, is_en
 import ./messages { Message }
 import ./protocol {
   Ballot, Position, ReplicaId, Reply, Request, View, Vote, backing, commitment, holds_for_three,
+  quorums_overlap,
 }
 import ./replica { Replica, keeps_its_word, learns_only }
 import ./service { longer_log_keeps_outcomes }
@@ -90,6 +91,10 @@ spec fn is_prepared(liars: [ReplicaId], replicas: Replicas, ballot: Ballot) -> B
   holds_for_three(id => is_cast(liars, replicas, backing(id, ballot)))
 }
 
+spec fn backers(liars: [ReplicaId], replicas: Replicas, ballot: Ballot) -> [ReplicaId] {
+  ReplicaId.all.filter(id => is_cast(liars, replicas, backing(id, ballot)))
+}
+
 spec fn is_chosen(liars: [ReplicaId], replicas: Replicas, ballot: Ballot) -> Bool {
   holds_for_three(id => is_cast(liars, replicas, commitment(id, ballot)))
 }
@@ -106,6 +111,9 @@ proof fn one_story_per_view(
   require is_prepared(liars, replicas, a), is_prepared(liars, replicas, b)
   require a.view == b.view, a.position == b.position
   claim a.entry == b.entry
+
+  // This is why a quorum is three.
+  quorums_overlap(backers(liars, replicas, a), backers(liars, replicas, b), suspect)
 }
 
 proof fn chosen_is_prepared(
