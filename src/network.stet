@@ -36,21 +36,21 @@ pub type Network {
 
 pub fn Network.new(seed: u64) -> Network { Network { rng: random.new(seed) } }
 
-// Returns false if the message is lost. One that a node sends to itself always arrives at once.
-pub fn Network.send(edit self, now: Tick, take envelope: Envelope) -> Bool {
+// Gives the message back if it's lost. One that a node sends to itself always arrives at once.
+pub fn Network.send(edit self, now: Tick, take envelope: Envelope) -> Envelope? {
   var due = now
   if envelope.from != envelope.to {
     @sent += 1
     if @filters.any(filter => filter.matches(envelope)) or @rng.below(100) < @loss {
       @lost += 1
-      return false
+      return envelope
     }
 
     due += @rng.between(@delay.least, @delay.most)
   }
 
   @in_flight.push(Parcel { due, serial: @sent, envelope }, arrives_before)
-  true
+  none
 }
 
 pub fn Network.next_due(edit self, now: Tick) -> Envelope? {

@@ -245,6 +245,6 @@ fn Simulation.dispatch(edit self, take intended: Outbox) {
   out = @adversary.intercept(intended)
   @timeline.note_outbox(@now, out, is_honest: @cluster.liar_at(out.owner) is none)
   for envelope in take out.envelopes {
-    if not @network.send(@now, envelope) { @timeline.trace(@now, envelope, :lost) }
+    if @network.send(@now, envelope) is some(lost) { @timeline.trace(@now, lost, :lost) }
   }
 }
