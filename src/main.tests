@@ -34,6 +34,14 @@ test "each report has a script beside it, which begins by saying what it shows" 
   expect heading.starts_with("# ") and heading.ends_with(".")
 }
 
+const readme: Str = embed "../README.md"
+
+test "README.md shows its samples whole" {
+  file = each("first.txt", "first.out", "two-liars-many-seeds.out")
+  indented = sample(file).lines().map(line => if line.is_empty() { "" } else { "    {line}" })
+  expect readme.contains("\n\n{indented.join("\n")}\n\n")
+}
+
 test "a seed repeats its run, and another seed gives another" with scenarios {
   with_tool(() => {
     first = run_command("in --seed 5")
