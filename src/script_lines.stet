@@ -52,8 +52,7 @@ fn Line.free_text_start(self) -> Int {
 }
 
 // Control characters are refused even in free text, where one that looks like a line's end could
-// hide a step. The refusal names the first invisible character that's out of place, if there is
-// one.
+// hide a step. The refusal names the first invisible character that's out of place, if any.
 fn Line.check_characters(self) {
   free_start = @free_text_start()
   var at = 0, has_control = false

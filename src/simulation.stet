@@ -182,6 +182,7 @@ fn Simulation.perform(edit self, step: Step) {
   }
 }
 
+// Every script ends by settling, and a trace ends with the messages that are still on their way.
 fn Simulation.finish(edit self, has_just_settled: Bool) {
   if not has_just_settled { @settle() }
   if @settings.is_traced {
